@@ -1,0 +1,22 @@
+// The tables, and the accounts that are kept in them.
+import server/db
+import server/idempotency_sql
+import server/members
+import server/members_sql
+import server/session_sql
+
+// Riders and coaches are members, each named by their email address.
+pub const accounts = members_sql.Accounts { options: members.Options { names: :emails } }
+
+pub type Migrations {}
+
+// At startup the server runs any of these that it hasn't run before. To change a table, add a step
+// at the end, and never edit one that has run.
+pub Migrations is db.Schema {
+  steps = [
+    db.app_id("1d3954df4a1585d8"),
+    idempotency_sql.create_table,
+    members_sql.create_table,
+    session_sql.create_table,
+  ]
+}
