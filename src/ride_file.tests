@@ -1,0 +1,61 @@
+fn samples_in(rows: Str) -> List<Watts> { read("second,watts\n{rows}").samples }
+
+test "a skipped second and an empty cell are both zero watts" {
+  expect samples_in("0,100\n1,\n4,250\n") == [100, 0, 0, 0, 250]
+  expect samples_in("0,\n1,90\n2,") == [0, 90, 0]
+}
+
+test "a ride runs from its first row through its last, whatever the origin" {
+  origin = each(0, 1, 1_800_000_000)
+  expect samples_in("{origin},100\n{origin + 2},200") == [100, 0, 200]
+}
+
+test "other columns, spaces, capitals, blank lines and a spreadsheet's marks are accepted" {
+  file = "\u{feff}Watts, cadence, Second\r\n\"120\",90,0\r\n\r\n 130 ,, 1\r\n"
+  expect read(file).samples == [120, 130]
+}
+
+test "a bad row is refused, with its line" {
+  (row, problem) = each(
+    ("5,100", Problem.out_of_order),
+    ("4,100", Problem.out_of_order),
+    ("172805,100", Problem.too_long),
+    ("-1,100", Problem.bad_second),
+    ("6.5,100", Problem.bad_second),
+    (",100", Problem.bad_second),
+    ("9223372036854775807,100", Problem.bad_second),
+    ("6,-1", Problem.bad_watts),
+    ("6,5001", Problem.bad_watts),
+    ("6,99.5", Problem.bad_watts),
+    ("6", Problem.not_csv),
+    ("6,\"100", Problem.not_csv),
+  )
+  expect samples_in("5,100\n{row}") fails BadFile { line: 3, problem }
+}
+
+test "a file with no header, no samples or no text is refused" {
+  expect read("0,100\n1,100") fails BadFile { problem: :missing_column, .. }
+  expect read("") fails BadFile { problem: :missing_column, .. }
+  expect samples_in("") fails BadFile { problem: :no_samples, .. }
+  expect read([0x0e, 0xff, 0xfe]) fails BadFile { problem: :not_csv, .. }
+}
+
+test "the longest ride and the highest power are accepted" {
+  samples = samples_in("0,5000\n172799,5000")
+  expect samples.size == 172_800 and samples.sum() == 10_000
+}
+
+test "a ride reads back with any of its zeros left out" (middle: List<Watts?>) {
+  var rows = "0,1\n"
+  for at, reading in middle {
+    if reading is some(watts) { rows.add("{at + 1},{watts}\n") }
+  }
+
+  rows.add("{middle.size + 1},1")
+  expect samples_in(rows) == [1] + middle.map(reading => reading else 0) + [1]
+}
+
+test "any rows are read or refused, without a panic" (rows: List<u8>) {
+  ride = read(concat(["second,watts\n0,", rows])) catch _ { return }
+  expect not ride.samples.is_empty()
+}
