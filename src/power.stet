@@ -4,7 +4,7 @@ import ./stream { Stream, Watts, max_seconds, max_watts }
 
 const window = 30
 
-type Hundredths = Decimal(2)
+pub type Hundredths = Decimal(2)
 
 // In watts.
 pub type Power = Hundredths where 0 <= it <= 5_000
