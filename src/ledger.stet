@@ -1,0 +1,104 @@
+// A rider's daily ledger of chronic and acute load. It's worked out from the rides whenever it's
+// read, so a ride that's uploaded late, deleted or scored again can't leave it stale.
+import time { Date }
+import ./scoring { Stress }
+
+const chronic_days = 42
+const acute_days = 7
+
+// Loads are carried from day to day in millionths, so that rounding doesn't build up to anything
+// that's shown.
+pub type Millionths = Decimal(6)
+pub type Load = Millionths where it >= 0
+
+pub data Loads { chronic: Load = 0.0, acute: Load = 0.0 }
+
+// Returns the loads at the end of the next day, which had this much stress.
+fn Loads.after(self, stress: Stress) -> Loads {
+  claim follows(self, stress, result)
+
+  // A day with no rides lowers each load, until there's none left.
+  claim if stress == 0.00 {
+    result.chronic < @chronic or result.chronic == 0.0 == @chronic
+  }
+
+  claim if stress == 0.00 { result.acute < @acute or result.acute == 0.0 == @acute }
+
+  Loads { chronic: decay(@chronic, stress, chronic_days), acute: decay(@acute, stress, acute_days) }
+}
+
+fn decay(load: Load, stress: Stress, days: Int) -> Load {
+  Millionths.units(load.units + (stress.units * 10_000 - load.units).floor_div(days))
+}
+
+spec fn follows(before: Loads, stress: Stress, after: Loads) -> Bool {
+  after.chronic.units == (41 * before.chronic.units + 10_000 * stress.units) / 42
+    and after.acute.units == (6 * before.acute.units + 10_000 * stress.units) / 7
+}
+
+// What one ride brings to the ledger.
+pub data Effort { day: Date, stress: Stress }
+
+// The loads are those at the end of the day.
+pub data Entry { day: Date, stress: Stress, loads: Loads }
+
+spec fn stress_on(efforts: [Effort], day_number: Int) -> Int {
+  efforts.sum(effort => if effort.day.day_number() == day_number { effort.stress.units } else { 0 })
+}
+
+spec fn loads_before(entries: [Entry], at: Int) -> Loads {
+  if 1 <= at <= entries.size { entries[at - 1].loads } else { Loads {} }
+}
+
+// Returns an entry for each day from the first ride's through today, or through the last ride's if
+// that's later. The rides may be in any order.
+pub fn build(efforts: [Effort], today: Date) -> List<Entry> {
+  claim result.is_empty() == efforts.is_empty()
+
+  // No day is skipped or repeated, and every ride's day is there.
+  claim every at, entry in result { entry.day.day_number() == result[0].day.day_number() + at }
+  claim every effort in efforts {
+    0 <= effort.day.day_number() - result[0].day.day_number() < result.size
+  }
+
+  // A day has the stress of its own rides, each once, and its loads follow from the day before.
+  claim every entry in result {
+    entry.stress.units == stress_on(efforts, entry.day.day_number())
+  }
+
+  claim every at, entry in result { follows(loads_before(result, at), entry.stress, entry.loads) }
+
+  day_numbers = efforts.map(effort => Int(effort.day.day_number()))
+  first = day_numbers.min() else return []
+  last = max(day_numbers.max() else return [], today.day_number())
+
+  var entries = List<Entry>(), loads = Loads {}
+  for at, stress in daily_stress(efforts, first, last - first + 1) {
+    invariant entries.size == at and loads == loads_before(entries, at)
+    invariant every i, entry in entries {
+      entry.day.day_number() == first + i
+        and entry.stress.units == stress_on(efforts, first + i)
+        and follows(loads_before(entries, i), entry.stress, entry.loads)
+    }
+
+    loads = loads.after(stress)
+    entries.push(Entry { day: Date.from_day_number(first + at), stress, loads })
+  }
+
+  entries
+}
+
+fn daily_stress(efforts: [Effort], first: Int, day_count: Size) -> List<Stress> {
+  claim result.size == day_count
+  claim every at, total in result { total.units == stress_on(efforts, first + at) }
+
+  var totals = List<Stress>.filled(day_count, 0.00)
+  for done, effort in efforts {
+    invariant totals.size == day_count
+    invariant every at, total in totals { total.units == stress_on(efforts[..done], first + at) }
+
+    totals[effort.day.day_number() - first] += effort.stress
+  }
+
+  totals
+}
