@@ -1,5 +1,9 @@
-// Who is calling, and which rows they may reach.
+// Who is calling, and which rows they may reach. A statement takes each table from one of these
+// functions, and the library adds the owner's condition, so a handler can't forget it.
 import json { Json }
+import sql
+import server/http { Staff }
+import server/tables
 
 // In order of rank, since the library knows a role by its number. A coach is its "staff".
 pub type Role = rider | coach
@@ -7,4 +11,15 @@ pub Role is Json
 
 pub fn role_of(rank: Int) -> Role {
   if rank >= Int(Role.coach) { :coach } else { :rider }
+}
+
+pub type Riders {}
+
+Riders is tables.OfMember {
+  name = "rider"
+  member_column = "id"
+}
+
+pub fn riders_for_coach(coach: Staff<Text>) -> sql.Writable<Riders, sql.Everyone> {
+  Riders.whole().for_staff(coach)
 }

@@ -1,6 +1,7 @@
 // The tables, and the accounts that are kept in them.
 import server/db
 import server/idempotency_sql
+import server/jobs_sql
 import server/members
 import server/members_sql
 import server/session_sql
@@ -18,5 +19,15 @@ pub Migrations is db.Schema {
     idempotency_sql.create_table,
     members_sql.create_table,
     session_sql.create_table,
+    jobs_sql.create_calls_table,
+    members_sql.create_reset_table,
+    db.step(
+      "create_rider",
+      """
+        create table rider (
+          id text primary key references st_member on delete cascade,
+          starting_threshold integer not null check (starting_threshold between 20 and 1000))
+        """,
+    ),
   ]
 }

@@ -2,10 +2,12 @@
 // share the database. NOTES.md lists the rules that must always hold.
 import cores
 import settings
+import smtp
 import system
 import server/config
 import server/db { Db }
 import server/http
+import server/mail
 import server/members
 import server/members_sql
 import server/session
@@ -13,20 +15,37 @@ import server/session_sql
 import ./access { Role }
 import ./accounts
 import ./database
+import ./riders
 
-fn add_routes(edit router: http.Router<Text>) {
+fn add_routes(edit router: http.Router<Text>, mail_sender: Str) {
+  router.ignore_idempotency_keys()  // Each write is safe to repeat without one.
   accounts.add_routes(edit router)
+  riders.add_routes(edit router)
+  router.background(() => accounts.mail_codes(mail_sender))
   router.health("/healthz", () => true)
+}
+
+fn mail_relay() -> mail.Relay {
+  relay = mail.relay("SMTP")
+  if settings.has("SMTP_LOGIN") { relay.with_login_from_env("SMTP_LOGIN") } else { relay }
+}
+
+fn read_mail_sender() -> Text {
+  sender = Env.get("MAIL_FROM") else fail config.invalid("MAIL_FROM", "it isn't set")
+  if smtp.Address.parse(sender) is none { fail config.invalid("MAIL_FROM", "it isn't an address") }
+  copy Str(sender)
 }
 
 fn main() {
   system.private_file_modes()
   host = settings.host("HOST") else "127.0.0.1"
   port = settings.port("PORT") else 8080
+  mail_sender = read_mail_sender()
   http_config = http.Config { max_body: 65_536, staff_role: Int(Role.coach) }
 
   // Check the settings first, since a migration can't be undone.
   http_config.validate(host)
+  _ = mail_relay()
 
   // Transactions behave as if they ran one at a time, across all copies of the server. So what a
   // handler has checked is still true when it commits.
@@ -37,14 +56,16 @@ fn main() {
     members.add_admin_from_env("COACH_EMAIL", "COACH_PASSWORD", database.accounts, Int(Role.coach))
 
     cores.each(config.core_count(port), _ => {
-      http.serve(
-        host,
-        port,
-        http_config,
-        request => members_sql.identify_caller(request, database.accounts),
-        http.json_errors,
-        add_routes,
-      )
+      with mail.Transport = mail_relay() {
+        http.serve(
+          host,
+          port,
+          http_config,
+          request => members_sql.identify_caller(request, database.accounts),
+          http.json_errors,
+          router => add_routes(edit router, mail_sender),
+        )
+      }
     })
   }
 }

@@ -2,7 +2,10 @@
 // and clock. Each scene begins on Monday 2027-03-01.
 import json
 import server/db { Schema }
-import server/scenarios { Reply, anonymous }
+import server/scenarios {
+  Reply, TestClient, anonymous, as_user, becomes_true, checkpoint, last_as_reply,
+  mail_relay_address,
+}
 import server/test_db
 import ./database
 import ./main
@@ -11,10 +14,51 @@ pub const coach_email: Str = "coach@example.com"
 pub const coach_password: Str = "a whistle and a stopwatch"
 
 pub fn with_server(scene: fn()) {
-  settings: List<Text> = ["COACH_EMAIL={coach_email}", "COACH_PASSWORD={coach_password}"]
+  settings: List<Text> = [
+    "COACH_EMAIL={coach_email}",
+    "COACH_PASSWORD={coach_password}",
+    "SMTP={mail_relay_address("smtp")}",
+    "MAIL_FROM=ledger@example.com",
+  ]
   test_db.run(main.main, database.Migrations.steps, settings: settings.map(s => s[..]), scene)
 }
 
 pub fn log_in(email: Str, password: Str) -> Reply {
   anonymous().post("/login", json.object().put("email", email).put("password", password).finish())
+}
+
+pub fn coach() -> TestClient {
+  as_user("coach").with_login(log_in(coach_email, coach_password))
+}
+
+pub fn email_of(name: Str) -> Text { "{name}@example.com" }
+pub fn password_of(name: Str) -> Text { "{name} rides up hills" }
+
+pub fn invite(name: Str, threshold: Int = 250) -> Reply {
+  rider = json.object().put("email", email_of(name)).put("starting_threshold", threshold)
+  coach().post("/riders", rider.finish())
+}
+
+// Returns the code in the mail that `request` causes.
+pub fn mailed_code(request: fn()) -> Text {
+  since = checkpoint()
+  request()
+  expect becomes_true(1m, () => not since.outgoing_calls("MAIL").is_empty())
+  mail = last_as_reply(since.outgoing_calls("MAIL")).body
+  mail.lines().filter_map(line => line.strip_prefix("Code: "))[0]
+}
+
+pub fn choose_password(code: Str, password: Str) -> Reply {
+  anonymous().post("/reset", json.object().put("code", code).put("password", password).finish())
+}
+
+// `path` is the start of the routes that are about them.
+pub data Rider { client: TestClient, path: Text }
+
+// Adds a rider whose threshold is 250 W, and logs them in.
+pub fn join(name: Str) -> Rider {
+  code = mailed_code(() => { expect invite(name).status() == 201 })
+  expect choose_password(code, password_of(name)).status() == 204
+  login = log_in(email_of(name), password_of(name))
+  Rider { client: as_user(name).with_login(login), path: "/riders/{login.text_at("id")}" }
 }

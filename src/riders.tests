@@ -1,0 +1,66 @@
+import server/scenarios { anonymous, checkpoint, day, kill, start, wait }
+import ./team {
+  choose_password, coach, email_of, invite, join, log_in, mailed_code, password_of, with_server,
+}
+
+with scenarios
+
+test "a rider is added by address, and joins with the code that's mailed there" {
+  with_server(() => {
+    since = checkpoint()
+    code = mailed_code(() => { expect invite("ann").text_at("email") == "ann@example.com" })
+    expect since.places_reached(code) == [:mail("ann@example.com")]
+    expect coach().get("/riders").json_at("items.0.has_joined") == "false"
+    expect log_in(email_of("ann"), password_of("ann")).status() == 401
+
+    expect choose_password(code, password_of("ann")).status() == 204
+    expect log_in(email_of("ann"), password_of("ann")).text_at("role") == "rider"
+    roster = coach().get("/riders")
+    expect roster.int_at("items.size") == 1 and roster.json_at("items.0.has_joined") == "true"
+  })
+}
+
+test "an invitation lasts a week, and a new one replaces it" {
+  with_server(() => {
+    first = mailed_code(() => { _ = invite("ann") })
+    second = mailed_code(() => { _ = invite("ann") })
+    expect choose_password(first, password_of("ann")).status() == 403
+    kill()
+    wait(day * 8)
+    start([])
+    expect choose_password(second, password_of("ann")).status() == 403
+    _ = join("ann")
+    expect coach().get("/riders").int_at("items.size") == 1
+  })
+}
+
+test "a rider needs an unused address and a possible threshold" {
+  with_server(() => {
+    _ = join("ann")
+    expect invite("ANN").status() == 409 and invite("coach").status() == 409
+    expect invite("not an address").status() == 400
+    expect invite("bo", 19).status() == 400 and invite("bo", 1_001).status() == 400
+    expect coach().get("/riders").int_at("items.size") == 1
+  })
+}
+
+test "only a coach manages the roster" {
+  with_server(() => {
+    ann = join("ann")
+    bo = `{"email":"bo@example.com","starting_threshold":200}`
+    expect ann.client.post("/riders", bo).status() == 403
+    expect anonymous().post("/riders", bo).status() == 401
+    expect ann.client.get("/riders").status() == 403
+    expect ann.client.delete(ann.path).status() == 403
+  })
+}
+
+test "a rider who's removed is shut out" {
+  with_server(() => {
+    ann = join("ann")
+    expect coach().delete(ann.path).status() == 204
+    expect coach().delete(ann.path).status() == 404
+    expect ann.client.get("/riders").status() == 401
+    expect log_in(email_of("ann"), password_of("ann")).status() == 401
+  })
+}
