@@ -1,7 +1,7 @@
-// Logging in, and choosing a password with a code that was mailed.
+// Logging in and out, and choosing a password with a code that was mailed.
 import json { Json }
 import server/account
-import server/http { Anyone, NoLimit, Request, Response }
+import server/http { Anyone, NoLimit, Request, Response, SignedIn }
 import server/members
 import server/password_reset
 import server/verbs { Verbs }
@@ -14,6 +14,9 @@ pub fn add_routes(edit router: http.Router<Text>) {
     group.write("POST /login", log_in)
     group.write("POST /reset", choose_password)
   })
+
+  router.write("POST /forgot", request_code)
+  router.write("POST /logout", log_out)
 }
 
 data Account is Json { id: Text, email: Text, role: Role }
@@ -24,6 +27,16 @@ fn log_in(_: Anyone<NoLimit>, request: Request) -> Response {
     role = access.role_of(member.role)
     http.json(200, json.encode(Account { id: member.id, email: member.name, role }))
   })
+}
+
+fn log_out(caller: SignedIn<Text>, request: Request) -> Response {
+  members.log_out(request, caller, accounts)
+}
+
+// The reply is the same for any address, so it doesn't tell a stranger who is on the team.
+fn request_code(_: Anyone<NoLimit>, request: Request) -> Response {
+  password_reset.request_code(request, account.text_in(request, "email"), accounts)
+  http.empty(202)
 }
 
 fn choose_password(_: Anyone<NoLimit>, request: Request) -> Response {

@@ -1,0 +1,68 @@
+import tasks
+import server/scenarios { Reply, anonymous, checkpoint, wait }
+import ./team { coach, email_of, join, mailed_code, password_of, with_server }
+
+with scenarios
+
+const new_password: Str = "a new one for the season"
+
+fn forget_password(name: Str) -> Reply {
+  anonymous().post("/forgot", json.object().put("email", email_of(name)).finish())
+}
+
+test "a rider who has lost their password chooses another, which ends their sessions" {
+  with_server(() => {
+    ann = join("ann")
+    since = checkpoint()
+    code = mailed_code(() => { expect forget_password("ann").status() == 202 })
+    expect since.places_reached(code) == [:mail("ann@example.com")]
+
+    expect team.choose_password("not the code", new_password).status() == 403
+    expect team.choose_password(code, "short").status() == 400
+    expect team.choose_password(code, new_password).status() == 204
+    expect team.choose_password(code, "somebody else's choice").status() == 403
+
+    expect ann.client.post("/logout", "").status() == 401
+    expect team.log_in(email_of("ann"), password_of("ann")).status() == 401
+    expect team.log_in(email_of("ann"), new_password).status() == 200
+  })
+}
+
+test "when two people use one code at once, only one sets the password" {
+  with_server(() => {
+    _ = join("ann")
+    code = mailed_code(() => { _ = forget_password("ann") })
+    statuses = tasks.map_index(2, i => team.choose_password(code, "{new_password} {i}").status())
+    expect statuses.sorted() == [204, 403]
+    for i, status in statuses {
+      expect (team.log_in(email_of("ann"), "{new_password} {i}").status() == 200) == (status == 204)
+    }
+  })
+}
+
+test "a reset code expires after an hour" {
+  with_server(() => {
+    _ = join("ann")
+    code = mailed_code(() => { _ = forget_password("ann") })
+    wait(61m)
+    expect team.choose_password(code, new_password).status() == 403
+    expect team.log_in(email_of("ann"), password_of("ann")).status() == 200
+  })
+}
+
+test "an unknown address gets the same reply, and no mail" {
+  with_server(() => {
+    since = checkpoint()
+    expect forget_password("stranger").status() == 202
+    wait(1m)
+    expect since.outgoing_calls("MAIL").is_empty()
+  })
+}
+
+test "logging out ends the session" {
+  with_server(() => {
+    client = coach()
+    expect client.post("/logout", "").status() == 204
+    expect client.get("/riders").status() == 401
+  })
+}
