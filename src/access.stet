@@ -2,7 +2,7 @@
 // functions, and the library adds the owner's condition, so a handler can't forget it.
 import json { Json }
 import sql
-import server/http { Staff }
+import server/http { MaybeStaff, Staff }
 import server/tables
 
 // In order of rank, since the library knows a role by its number. A coach is its "staff".
@@ -22,4 +22,26 @@ Riders is tables.OfMember {
 
 pub fn riders_for_coach(coach: Staff<Text>) -> sql.Writable<Riders, sql.Everyone> {
   Riders.whole().for_staff(coach)
+}
+
+// A coach sees every rider, and a rider only themselves.
+pub fn visible_riders(viewer: MaybeStaff<Text>) -> sql.Rows<Riders> {
+  if viewer.staff is some(coach) { return riders_for_coach(coach).read_only() }
+  Riders.readable(viewer.caller.owner())
+}
+
+pub type ThresholdChanges {}
+
+ThresholdChanges is tables.OfMember {
+  name = "threshold_change"
+  member_column = "rider_id"
+}
+
+pub fn changes_for_coach(coach: Staff<Text>) -> sql.Writable<ThresholdChanges, sql.Everyone> {
+  ThresholdChanges.whole().for_staff(coach)
+}
+
+pub fn visible_changes(viewer: MaybeStaff<Text>) -> sql.Rows<ThresholdChanges> {
+  if viewer.staff is some(coach) { return changes_for_coach(coach).read_only() }
+  ThresholdChanges.readable(viewer.caller.owner())
 }

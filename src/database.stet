@@ -29,5 +29,15 @@ pub Migrations is db.Schema {
           starting_threshold integer not null check (starting_threshold between 20 and 1000))
         """,
     ),
+    db.step(
+      "create_threshold_change",
+      """
+        create table threshold_change (
+          rider_id text not null references rider on delete cascade,
+          day date not null,
+          watts integer not null check (watts between 20 and 1000),
+          primary key (rider_id, day))
+        """,
+    ),
   ]
 }

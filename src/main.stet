@@ -16,11 +16,13 @@ import ./access { Role }
 import ./accounts
 import ./database
 import ./riders
+import ./thresholds
 
 fn add_routes(edit router: http.Router<Text>, mail_sender: Str) {
   router.ignore_idempotency_keys()  // Each write is safe to repeat without one.
   accounts.add_routes(edit router)
   riders.add_routes(edit router)
+  thresholds.add_routes(edit router)
   router.background(() => accounts.mail_codes(mail_sender))
   router.health("/healthz", () => true)
 }

@@ -1,5 +1,6 @@
 // A ride's intensity and training stress, which measure it against the rider's threshold.
 import json { Json }
+import sql { Row }
 import time { Date }
 import ./power { Hundredths, Power }
 import ./stream { max_seconds }
@@ -7,7 +8,7 @@ import ./stream { max_seconds }
 // The watts that a rider can hold for an hour. The range has room for any child or champion.
 pub type Threshold = Int where 20 <= it <= 1_000
 
-pub data ThresholdChange is Json { day: Date, watts: Threshold }
+pub data ThresholdChange is Json, Row { day: Date, watts: Threshold }
 
 // A change applies from its day on, and `starting` applies before the first of them.
 pub data Thresholds is Json { starting: Threshold, changes: List<ThresholdChange> }

@@ -62,3 +62,7 @@ pub fn join(name: Str) -> Rider {
   login = log_in(email_of(name), password_of(name))
   Rider { client: as_user(name).with_login(login), path: "/riders/{login.text_at("id")}" }
 }
+
+pub fn set_threshold(rider: Rider, day: Str, watts: Int) -> Reply {
+  coach().put("{rider.path}/thresholds/{day}", json.object().put("watts", watts).finish())
+}
