@@ -1,5 +1,6 @@
 // Who is calling, and which rows they may reach. A statement takes each table from one of these
 // functions, and the library adds the owner's condition, so a handler can't forget it.
+import error
 import json { Json }
 import sql
 import server/http { MaybeStaff, Staff }
@@ -44,4 +45,17 @@ pub fn changes_for_coach(coach: Staff<Text>) -> sql.Writable<ThresholdChanges, s
 pub fn visible_changes(viewer: MaybeStaff<Text>) -> sql.Rows<ThresholdChanges> {
   if viewer.staff is some(coach) { return changes_for_coach(coach).read_only() }
   ThresholdChanges.readable(viewer.caller.owner())
+}
+
+pub type Rides {}
+
+Rides is tables.OfMember {
+  name = "ride"
+  member_column = "rider_id"
+}
+
+// Only a rider adds or deletes rides, and only their own.
+pub fn own_rides(viewer: MaybeStaff<Text>) -> sql.Writable<Rides> {
+  if viewer.staff is not none { fail error.forbidden() }
+  Rides.writable(viewer.caller.owner())
 }

@@ -39,5 +39,19 @@ pub Migrations is db.Schema {
           primary key (rider_id, day))
         """,
     ),
+    db.step(
+      "create_ride",
+      """
+        create table ride (
+          id uuid primary key,
+          rider_id text not null references rider on delete cascade,
+          day date not null,
+          seconds integer not null check (seconds between 1 and 172800),
+          normalized_power numeric(6, 2) check (normalized_power between 0 and 5000),
+          samples_hash bytea not null,
+          constraint power_needs_30_samples check ((normalized_power is null) = (seconds < 30)),
+          constraint uploaded_once unique (rider_id, day, samples_hash))
+        """,
+    ),
   ]
 }

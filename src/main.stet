@@ -16,6 +16,7 @@ import ./access { Role }
 import ./accounts
 import ./database
 import ./riders
+import ./rides
 import ./thresholds
 
 fn add_routes(edit router: http.Router<Text>, mail_sender: Str) {
@@ -23,6 +24,7 @@ fn add_routes(edit router: http.Router<Text>, mail_sender: Str) {
   accounts.add_routes(edit router)
   riders.add_routes(edit router)
   thresholds.add_routes(edit router)
+  rides.add_routes(edit router)
   router.background(() => accounts.mail_codes(mail_sender))
   router.health("/healthz", () => true)
 }

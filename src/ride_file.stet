@@ -6,7 +6,7 @@ import ./stream { Second, Stream, Watts }
 const max_columns = 1_000
 
 // A file's own text is never repeated in a message, since messages are logged.
-pub table Problem | message: Str {
+pub table Problem | message: Literal {
   not_csv         | "it isn't valid CSV in UTF-8"
   missing_column  | "the header has to name the columns second and watts"
   bad_second      | "second has to be a whole number, from 0 to 1000000000000"

@@ -1,6 +1,7 @@
 // Helpers for scenes, which run the real server beside an empty database, on a simulated network
 // and clock. Each scene begins on Monday 2027-03-01.
 import json
+import multipart
 import server/db { Schema }
 import server/scenarios {
   Reply, TestClient, anonymous, as_user, becomes_true, checkpoint, last_as_reply,
@@ -65,4 +66,17 @@ pub fn join(name: Str) -> Rider {
 
 pub fn set_threshold(rider: Rider, day: Str, watts: Int) -> Reply {
   coach().put("{rider.path}/thresholds/{day}", json.object().put("watts", watts).finish())
+}
+
+pub fn steady_file(seconds: Int, watts: Int) -> Text {
+  "second,watts\n" + List.filled_by(seconds, second => "{second},{watts}\n").join("")
+}
+
+pub fn post_form(client: TestClient, parts: [multipart.Part]) -> Reply {
+  form = multipart.encode(parts)
+  client.with_header("content-type", form.content_type).call_with_bytes("POST", "/rides", form.body)
+}
+
+pub fn upload(client: TestClient, day: Str, file: Str) -> Reply {
+  post_form(client, [:field("day", day), :file("file", "ride.csv", "text/csv", file)])
 }

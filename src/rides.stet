@@ -1,0 +1,114 @@
+// Riders upload their rides. A ride's row has only what comes from its file. Its intensity and
+// stress are worked out when it's read, so they follow a threshold that's corrected afterward.
+import error
+import json { Json }
+import multipart
+import sha256
+import sql { Row }
+import time { Date }
+import uuid { Uuid }
+import server/db { Tx }
+import server/http { Created, MaybeStaff }
+import server/row
+import server/verbs { Verbs }
+import ./access
+import ./calendar
+import ./power { Power }
+import ./ride_file { BadFile }
+import ./scoring { Intensity, Seconds, Stress, Threshold, Thresholds }
+import ./stream { Stream }
+import ./thresholds
+
+// For each rider. It's two a day for 27 years.
+const max_rides = 20_000
+
+pub fn add_routes(edit router: http.Router<Text>) {
+  // The longest ride fits, with rows of 100 bytes.
+  router.with(http.Options { max_body: 20_000_000 }, group => {
+    group.change_after("POST /rides", read_upload, add_ride)
+  })
+}
+
+data Ride is Row { id: Uuid, day: Date, seconds: Seconds, normalized_power: Power? }
+
+data ScoredRide {
+  id: Uuid,
+  day: Date,
+  seconds: Seconds,
+  normalized_power: Power?,
+  threshold: Threshold,
+  intensity: Intensity?,
+  stress: Stress?,
+}
+
+ScoredRide is Json { writes_null = true }
+
+fn Ride.scored(self, history: Thresholds) -> ScoredRide {
+  threshold = history.on(@day)
+  ScoredRide {
+    id: @id,
+    day: @day,
+    seconds: @seconds,
+    normalized_power: @normalized_power,
+    threshold,
+    intensity: @normalized_power.map(watts => scoring.intensity(watts, threshold)),
+    stress: @normalized_power.map(watts => scoring.stress(@seconds, watts, threshold)),
+  }
+}
+
+data Upload { ride: Ride, samples_hash: [u8; 32] }
+
+// This runs before the transaction, so that a large file doesn't hold a database connection.
+fn read_upload(
+  _: MaybeStaff<Text>,
+  take _key: http.CallKey,
+  request: http.Request,
+  form: multipart.Form,
+) -> Upload {
+  day_field = form.fields.get("day") else ""
+  day = error.check_field("day", Date.parse(day_field), "has to be a date, such as 2027-03-01")
+  calendar.check_day(day, Clock.now())
+
+  if form.files.size > 1 { fail error.bad_request("send one ride file at a time") }
+  file = error.check_field("file", form.file("file")?.content[..], "is needed")
+  id = uuid.v4(Random.bytes(16))
+  request.compute(() => analyze(id, day, file))
+}
+
+fn analyze(id: Uuid, day: Date, file: [u8]) -> Upload {
+  recorded = ride_file.read(file) catch e {
+    fail error.bad_request("line {e.line}: {e.problem.message}", code: "bad_ride_file")
+  }
+
+  ride = Ride {
+    id,
+    day,
+    seconds: recorded.samples.size,
+    normalized_power: power.normalized(recorded),
+  }
+
+  Upload { ride, samples_hash: hash_samples(recorded) }
+}
+
+// The samples are hashed and not the file, so a ride is still known when it's exported again.
+fn hash_samples(recorded: Stream) -> [u8; 32] {
+  var bytes = List<u8>()
+  for watts in recorded.samples { bytes.put_be16(u16(watts)) }
+  sha256.sha256(bytes)
+}
+
+fn add_ride(uploader: MaybeStaff<Text>, edit tx: Tx, upload: Upload) -> Created<ScoredRide> {
+  (rides, new) = (access.own_rides(uploader), upload.ride)
+  if row.required(tx.one<Int>("select count(*) from {rides}")) >= max_rides {
+    fail error.conflict(code: "too_many_rides")
+  }
+
+  added = tx.execute_one<Ride>("""
+    insert into {rides} (id, day, seconds, normalized_power, samples_hash)
+    values ({new.id}, {new.day}, {new.seconds}, {new.normalized_power}, {upload.samples_hash})
+    on conflict (rider_id, day, samples_hash) do nothing returning *
+    """)
+    else fail error.conflict("that day already has this ride", code: "duplicate_ride")
+
+  Created(added.scored(thresholds.of_rider(uploader, edit tx, uploader.caller.id)))
+}

@@ -1,0 +1,77 @@
+import tasks
+import server/scenarios { anonymous }
+import server/test_db
+import ./team { coach, join, post_form, set_threshold, steady_file, upload, with_server }
+
+with scenarios
+
+test "an hour at the threshold has an intensity of 1 and a stress of 100" {
+  with_server(() => {
+    ride = upload(join("ann").client, "2027-03-01", steady_file(3_600, 250))
+    expect ride.status() == 201 and ride.text_at("day") == "2027-03-01"
+    expect ride.body.ends_with(
+      `"seconds":3600,"normalized_power":250.00,"threshold":250,"intensity":1.000,"stress":100.00}`
+    )
+  })
+}
+
+test "dropouts count as zero watts, and toward the duration" {
+  with_server(() => {
+    ride = upload(join("ann").client, "2027-03-01", "second,watts\n0,300\n1,\n29,300\n")
+    expect ride.int_at("seconds") == 30 and ride.body.contains(`"normalized_power":20.00`)
+  })
+}
+
+test "a ride of 29 samples is kept, with no power, intensity or stress" {
+  with_server(() => {
+    ride = upload(join("ann").client, "2027-03-01", steady_file(29, 900))
+    expect ride.body.ends_with(
+      `"seconds":29,"normalized_power":null,"threshold":250,"intensity":null,"stress":null}`
+    )
+  })
+}
+
+test "a ride that's uploaded late is scored against the threshold of its day" {
+  with_server(() => {
+    ann = join("ann")
+    _ = set_threshold(ann, "2027-02-15", 300)
+    expect upload(ann.client, "2027-02-14", steady_file(60, 150)).int_at("threshold") == 250
+    expect upload(ann.client, "2027-02-15", steady_file(60, 150)).int_at("threshold") == 300
+  })
+}
+
+test "the same samples count once for a rider and a day, however they're written" {
+  with_server(() => {
+    (ann, bo) = (join("ann").client, join("bo").client)
+    file = "second,watts\n0,100\n1,0\n2,100\n"
+    expect tasks.map_index(3, _ => upload(ann, "2027-03-01", file).status()).sorted()
+      == [201, 409, 409]
+    expect upload(ann, "2027-03-01", "watts,second\n100,7\n100,9").status() == 409
+    expect upload(ann, "2027-03-01", "watts,second\n100,7\n101,9").status() == 201
+    expect upload(ann, "2027-02-28", file).status() == 201
+    expect upload(bo, "2027-03-01", file).status() == 201
+  })
+}
+
+test "a bad upload is refused, and says why" {
+  with_server(() => {
+    (ann, file) = (join("ann").client, steady_file(30, 100))
+    refusal = upload(ann, "2027-03-01", "second,watts\n0,100\n1,65535\n")
+    expect refusal.status() == 400 and refusal.contains("line 3: watts has to be")
+
+    for day in ["", "2027-02-30", "2027-03-03", "0027-03-01"] {
+      expect upload(ann, day, file).status() == 400
+    }
+
+    day: multipart.Part = :field("day", "2027-03-01")
+    first: multipart.Part = :file("file", "a.csv", "text/csv", file)
+    second: multipart.Part = :file("other", "b.csv", "text/csv", file)
+    for parts in [[day][..], [first], [day, second], [day, first, second]] {
+      expect post_form(ann, parts).status() == 400
+    }
+
+    expect upload(coach(), "2027-03-01", file).status() == 403
+    expect upload(anonymous(), "2027-03-01", file).status() == 401
+    expect test_db.rows("select id from ride").is_empty()
+  })
+}
