@@ -59,3 +59,8 @@ pub fn own_rides(viewer: MaybeStaff<Text>) -> sql.Writable<Rides> {
   if viewer.staff is not none { fail error.forbidden() }
   Rides.writable(viewer.caller.owner())
 }
+
+pub fn visible_rides(viewer: MaybeStaff<Text>) -> sql.Rows<Rides> {
+  if viewer.staff is some(coach) { return Rides.whole().for_staff(coach).read_only() }
+  Rides.readable(viewer.caller.owner())
+}

@@ -7,8 +7,9 @@ import sha256
 import sql { Row }
 import time { Date }
 import uuid { Uuid }
-import server/db { Tx }
+import server/db { Page, Tx }
 import server/http { Created, MaybeStaff }
+import server/owned
 import server/row
 import server/verbs { Verbs }
 import ./access
@@ -27,6 +28,9 @@ pub fn add_routes(edit router: http.Router<Text>) {
   router.with(http.Options { max_body: 20_000_000 }, group => {
     group.change_after("POST /rides", read_upload, add_ride)
   })
+
+  router.query("GET /riders/:rider/rides", list_rides)
+  router.change("DELETE /rides/:id", delete_ride)
 }
 
 data Ride is Row { id: Uuid, day: Date, seconds: Seconds, normalized_power: Power? }
@@ -111,4 +115,24 @@ fn add_ride(uploader: MaybeStaff<Text>, edit tx: Tx, upload: Upload) -> Created<
     else fail error.conflict("that day already has this ride", code: "duplicate_ride")
 
   Created(added.scored(thresholds.of_rider(uploader, edit tx, uploader.caller.id)))
+}
+
+// Reads `after` and `limit` from the query string.
+type Paging = owned.Wanted<100>
+
+fn list_rides(
+  viewer: MaybeStaff<Text>,
+  edit tx: Tx,
+  rider: Str,
+  paging: Paging,
+) -> Page<ScoredRide> {
+  history = thresholds.of_rider(viewer, edit tx, rider)
+  rides = access.visible_rides(viewer).where("rider_id = {rider}")
+  page = tx.page<Ride>(rides, "day desc, id desc", paging.page())
+  Page { items: page.items.map(ride => ride.scored(history)), next: page.next }
+}
+
+// Someone else's ride gets 404, as if it didn't exist.
+fn delete_ride(owner: MaybeStaff<Text>, edit tx: Tx, id: Uuid) {
+  tx.must_change("delete from {access.own_rides(owner)} where id = {id}")
 }

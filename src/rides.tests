@@ -75,3 +75,48 @@ test "a bad upload is refused, and says why" {
     expect test_db.rows("select id from ride").is_empty()
   })
 }
+
+test "a rider and the coach page through the rider's rides, latest day first" {
+  with_server(() => {
+    (ann, bo) = (join("ann"), join("bo"))
+    for day in ["2027-02-02", "2027-02-03", "2027-02-01"] {
+      _ = upload(ann.client, day, steady_file(60, 200))
+    }
+
+    _ = upload(bo.client, "2027-02-04", steady_file(60, 200))
+    for viewer in [ann.client, coach()] {
+      first = viewer.get("{ann.path}/rides?limit=2")
+      expect first.text_at("items.0.day") == "2027-02-03"
+      rest = viewer.get("{ann.path}/rides?after={first.text_at("next")}")
+      expect rest.int_at("items.size") == 1 and rest.text_at("items.0.day") == "2027-02-01"
+    }
+
+    expect bo.client.get("{ann.path}/rides").status() == 404
+  })
+}
+
+test "only its rider deletes a ride, which can then be uploaded again" {
+  with_server(() => {
+    (ann, file) = (join("ann"), steady_file(60, 200))
+    path = "/rides/{upload(ann.client, "2027-03-01", file).text_at("id")}"
+    expect join("bo").client.delete(path).status() == 404 and coach().delete(path).status() == 403
+    expect ann.client.delete(path).status() == 204
+    expect ann.client.get("{ann.path}/rides").int_at("items.size") == 0
+    expect upload(ann.client, "2027-03-01", file).status() == 201
+  })
+}
+
+test "removing a rider deletes their training, and nobody else's" {
+  with_server(() => {
+    (ann, bo) = (join("ann"), join("bo"))
+    for rider in [ann, bo] {
+      _ = upload(rider.client, "2027-03-01", steady_file(60, 200))
+      _ = set_threshold(rider, "2027-03-01", 260)
+    }
+
+    expect coach().delete(ann.path).status() == 204
+    expect test_db.rows("select id from ride").size == 1
+    expect test_db.rows("select day from threshold_change").size == 1
+    expect bo.client.get("{bo.path}/rides").int_at("items.0.threshold") == 260
+  })
+}
