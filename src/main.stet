@@ -15,6 +15,7 @@ import server/session_sql
 import ./access { Role }
 import ./accounts
 import ./database
+import ./reports
 import ./riders
 import ./rides
 import ./thresholds
@@ -25,6 +26,7 @@ fn add_routes(edit router: http.Router<Text>, mail_sender: Str) {
   riders.add_routes(edit router)
   thresholds.add_routes(edit router)
   rides.add_routes(edit router)
+  reports.add_routes(edit router)
   router.background(() => accounts.mail_codes(mail_sender))
   router.health("/healthz", () => true)
 }

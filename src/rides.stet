@@ -14,6 +14,7 @@ import server/row
 import server/verbs { Verbs }
 import ./access
 import ./calendar
+import ./ledger { Effort }
 import ./power { Power }
 import ./ride_file { BadFile }
 import ./scoring { Intensity, Seconds, Stress, Threshold, Thresholds }
@@ -135,4 +136,15 @@ fn list_rides(
 // Someone else's ride gets 404, as if it didn't exist.
 fn delete_ride(owner: MaybeStaff<Text>, edit tx: Tx, id: Uuid) {
   tx.must_change("delete from {access.own_rides(owner)} where id = {id}")
+}
+
+// Returns what each of the rider's rides brings to their ledger. One that's too short to have a
+// stress adds nothing.
+pub fn efforts_of(viewer: MaybeStaff<Text>, edit tx: Tx, rider: Str) -> List<Effort> {
+  history = thresholds.of_rider(viewer, edit tx, rider)
+  rides = tx.all<Ride>("""
+    select id, day, seconds, normalized_power from {access.visible_rides(viewer)}
+    where rider_id = {rider}
+    """)
+  rides.map(ride => Effort { day: ride.day, stress: ride.scored(history).stress else 0.00 })
 }

@@ -1,0 +1,57 @@
+// Shows a rider's ledger, as JSON or as a sheet.
+import csv { Csv }
+import error
+import json { Json }
+import time { Date }
+import server/db
+import server/http { MaybeStaff }
+import server/members_sql
+import server/sheets
+import server/verbs { Verbs }
+import ./ledger { Load }
+import ./power { Hundredths }
+import ./rides
+import ./scoring { Stress }
+
+pub fn add_routes(edit router: http.Router<Text>) {
+  router.read("GET /riders/:rider/ledger", show_ledger)
+  router.read("GET /riders/:rider/ledger.csv", export_ledger)
+}
+
+data Line is Json, Csv {
+  day: Date,
+  stress: Stress,
+  chronic_load: Hundredths,
+  acute_load: Hundredths,
+}
+
+data Ledger is Json { days: List<Line> }
+
+fn show_ledger(viewer: MaybeStaff<Text>, rider: Str) -> Ledger {
+  efforts = db.snapshot(tx => rides.efforts_of(viewer, edit tx, rider))
+  entries = ledger.build(efforts, time.date(Clock.now()))
+  Ledger {
+    days: entries.map(entry => Line {
+      day: entry.day,
+      stress: entry.stress,
+      chronic_load: rounded(entry.loads.chronic),
+      acute_load: rounded(entry.loads.acute),
+    }),
+  }
+}
+
+fn rounded(load: Load) -> Hundredths {
+  Hundredths.from_decimal(load, :half_up) else panic("a number with fewer places always fits")
+}
+
+fn export_ledger(viewer: MaybeStaff<Text>, rider: Str) -> http.Response {
+  var sheet = csv.Writer.for_people(',')
+  sheet.write_header<Line>()
+  for line in show_ledger(viewer, rider).days {
+    sheet.write_record(line) catch _ { panic("a line has the header's columns") }
+  }
+
+  // The file is named for the rider, since a coach saves one for each.
+  member = error.found(members_sql.get(rider))
+  sheets.download("ledger-{member.name}.csv", sheet)
+}
