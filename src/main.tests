@@ -1,5 +1,9 @@
+import tasks
+import server/access_test { Customer }
 import server/scenarios
-import ./team { coach_email, coach_password, log_in, with_server }
+import ./team {
+  coach, coach_email, coach_password, join, log_in, set_threshold, steady_file, upload, with_server,
+}
 
 with scenarios
 
@@ -11,4 +15,60 @@ test "the coach logs in with the password from the settings, and no other" {
     expect log_in(coach_email, "a guess at the password").status() == 401
     expect log_in("nobody@example.com", coach_password).status() == 401
   })
+}
+
+test "a ride counts once, whatever fails while it's uploaded and the rider tries again" {
+  set_time_limit(120s)
+  with_server(() => {
+    (ann, file) = (join("ann"), steady_file(36, 250))
+    first = simulate(() => upload(ann.client, "2027-03-01", file))
+    again = upload(ann.client, "2027-03-01", file).status()
+    expect again == 409 or (again == 201 and first.end is not :status(201))
+    expect ann.client.get("{ann.path}/ledger").json_at("days.0.stress") == "1.00"
+  })
+}
+
+test "riders and the coach can all write at once" {
+  with_server(() => {
+    riders = [join("ann"), join("bo")]
+    statuses = tasks.map_index(6, i => {
+      rider = riders[i % 2]
+      if i >= 4 { return set_threshold(rider, "2027-03-01", 125).status() }
+      upload(rider.client, "2027-03-01", steady_file(36 * (i + 1), 250)).status()
+    })
+
+    expect statuses == [201, 201, 201, 201, 204, 204]
+    expect riders.map(rider => coach().get("{rider.path}/ledger").json_at("days.0.stress"))
+      == ["16.00", "24.00"]
+  })
+}
+
+fn set_up_rider(name: Str) -> Customer {
+  rider = join(name)
+  watts = 100 + name.bytes.sum(letter => Int(letter)) % 100  // so that riders' numbers differ
+  for day in ["2027-02-27", "2027-02-28"] {
+    _ = upload(rider.client, day, steady_file(60, watts))
+    _ = set_threshold(rider, day, watts + 50)
+  }
+
+  rides = "{rider.path}/rides"
+  _ = rider.client.get("{rides}?after={rider.client.get("{rides}?limit=1").text_at("next")}")
+
+  Customer {
+    people: [rider.client],
+    staff: [coach()],
+    staff_only: [
+      "/riders",
+      "/riders/:rider",
+      "/riders/:rider/starting-threshold",
+      "/riders/:rider/thresholds/:day",
+    ],
+  }
+}
+
+// This finds each route by itself, including any that's added later, and fails if one rider can see
+// or change another's data.
+test "each route keeps riders apart" {
+  set_time_limit(5m)
+  access_test.run(with_server, set_up_rider)
 }

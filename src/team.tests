@@ -73,7 +73,7 @@ pub fn steady_file(seconds: Int, watts: Int) -> Text {
 }
 
 pub fn post_form(client: TestClient, parts: [multipart.Part]) -> Reply {
-  form = multipart.encode(parts)
+  form = multipart.encode(parts) catch _ { panic("these parts make a valid form") }
   client.with_header("content-type", form.content_type).call_with_bytes("POST", "/rides", form.body)
 }
 
