@@ -1,0 +1,143 @@
+#!/usr/bin/env python3
+"""Runs the built server, and sends it the largest ride and the longest history that it allows."""
+import datetime
+import json
+import os
+import random
+import re
+import subprocess
+import time
+import urllib.error
+import urllib.request
+from concurrent.futures import ThreadPoolExecutor
+
+COACH = {"email": "coach@example.com", "password": "a whistle and a stopwatch"}
+ANN = {"email": "ann@example.com", "password": "ann rides up hills"}
+MAX_SECONDS, MAX_RIDES, MAX_CHANGES = 172_800, 20_000, 1_000
+FIRST_DAY = datetime.date(1980, 1, 1)
+
+
+def call(method, path, token=None, body=None, content_type="application/json"):
+    headers = {"content-type": content_type}
+    if token:
+        headers["authorization"] = f"Bearer {token}"
+    data = json.dumps(body).encode() if isinstance(body, dict) else body
+    request = urllib.request.Request(os.environ["URL"] + path, data, headers, method=method)
+    try:
+        with urllib.request.urlopen(request, timeout=60) as reply:
+            return reply.status, reply.read().decode("utf-8-sig")
+    except urllib.error.HTTPError as refusal:
+        return refusal.code, refusal.read().decode()
+
+
+def expect(status, reply):
+    assert reply[0] == status, (reply[0], reply[1][:300])
+    return reply[1]
+
+
+def upload(token, text, day=FIRST_DAY):
+    form = (
+        f'--edge\r\nContent-Disposition: form-data; name="day"\r\n\r\n{day}\r\n'
+        '--edge\r\nContent-Disposition: form-data; name="file"; filename="ride.csv"\r\n\r\n'
+        f"{text}\r\n--edge--\r\n"
+    )
+    return call("POST", "/rides", token, form.encode(), "multipart/form-data; boundary=edge")
+
+
+def wait_for_log(pattern):
+    for _ in range(600):
+        with open("server.log") as log:
+            if found := re.search(pattern, log.read()):
+                return found
+        time.sleep(0.1)
+    raise AssertionError(f"the log never had {pattern}")
+
+
+def run_sql(statement):
+    command = ["psql", os.environ["DATABASE_URL"], "-q", "-v", "ON_ERROR_STOP=1", "-c", statement]
+    subprocess.run(command, check=True)
+
+
+def check_longest_ride(ann):
+    """Two days with dropouts, in a file of nearly 20 MB, against the spec's formula."""
+    rng = random.Random(1)
+    samples = [0 if at % 1000 in range(400, 450) else rng.randint(1, 5000) for at in range(MAX_SECONDS)]
+    rows = "".join(f"{at},{watts}{',12345.678' * 10}\n" for at, watts in enumerate(samples) if watts)
+    text = "second,watts" + "".join(f",extra{n}" for n in range(10)) + "\n" + rows
+
+    with ThreadPoolExecutor(4) as pool:
+        replies = sorted(pool.map(lambda _: upload(ann, text), range(4)))
+    assert [status for status, _ in replies] == [201, 409, 409, 409], replies
+
+    ride = json.loads(replies[0][1])
+    rolling = [sum(samples[end - 30 : end]) / 30 for end in range(30, MAX_SECONDS + 1)]
+    power = (sum(average**4 for average in rolling) / len(rolling)) ** 0.25
+    assert ride["seconds"] == MAX_SECONDS and ride["normalized_power"] == round(power, 2), ride
+    expect(204, call("DELETE", f"/rides/{ride['id']}", ann))
+
+
+def check_hostile_files(ann):
+    for text in ["," * 19_000_000, "second,watts\n" + "," * 19_000_000, "\n" * 19_000_000]:
+        expect(400, upload(ann, text))
+
+
+def check_longest_history(coach, ann, rider):
+    """Both quotas are filled with the highest stress, all on the earliest day."""
+    run_sql(f"""
+        insert into threshold_change
+        select '{rider}', date '{FIRST_DAY}' + n, 20 from generate_series(0, {MAX_CHANGES - 2}) n;
+        insert into ride
+        select gen_random_uuid(), '{rider}', '{FIRST_DAY}', {MAX_SECONDS}, 5000, int4send(n)
+        from generate_series(1, {MAX_RIDES - 1}) n""")
+
+    thresholds = f"/riders/{rider}/thresholds"
+    expect(204, call("PUT", f"{thresholds}/2000-01-01", coach, {"watts": 20}))
+    assert "too_many_thresholds" in expect(409, call("PUT", f"{thresholds}/2000-01-02", coach, {"watts": 20}))
+    expect(204, call("PUT", f"{thresholds}/2000-01-01", coach, {"watts": 20}))
+    expect(201, upload(ann, "second,watts\n" + "".join(f"{at},5000\n" for at in range(MAX_SECONDS))))
+    assert "too_many_rides" in expect(409, upload(ann, "second,watts\n0,1\n"))
+
+    lines = expect(200, call("GET", f"/riders/{rider}/ledger.csv", coach)).splitlines()
+    assert lines[1] == "1980-01-01,6000000000000.00,142857142857.14,857142857142.86", lines[1]
+    last_day = datetime.date.fromisoformat(lines[-1][:10])
+    assert len(lines) == (last_day - FIRST_DAY).days + 2 and lines[-1].endswith(",0.00,0.00,0.00")
+
+    # The slowest ledger has every threshold before its rides. One ride stays, to keep it long.
+    run_sql(f"update ride set day = '{last_day}' where samples_hash <> int4send(1)")
+    days = json.loads(expect(200, call("GET", f"/riders/{rider}/ledger", ann)))["days"]
+    assert days[(last_day - FIRST_DAY).days]["stress"] == 3e8 * (MAX_RIDES - 1)
+    assert len(json.loads(expect(200, call("GET", f"/riders/{rider}/rides", ann)))["items"]) == 100
+    expect(204, call("DELETE", f"/riders/{rider}", coach))
+
+
+def main():
+    wait_for_log("listening")
+    coach = json.loads(expect(200, call("POST", "/login", body=COACH)))["token"]
+    expect(201, call("POST", "/riders", coach, {"email": ANN["email"], "starting_threshold": 250}))
+    code = wait_for_log(r"Code: ([\w-]+)")[1]
+    expect(204, call("POST", "/reset", body={"code": code, "password": ANN["password"]}))
+    ann = json.loads(expect(200, call("POST", "/login", body=ANN)))
+
+    check_longest_ride(ann["token"])
+    check_hostile_files(ann["token"])
+    check_longest_history(coach, ann["token"], ann["id"])
+
+
+settings = {
+    "COACH_EMAIL": COACH["email"],
+    "COACH_PASSWORD": COACH["password"],
+    "MAIL_FROM": "ledger@example.com",
+    "SMTP": "log",
+}
+
+with open("server.log", "w") as log:
+    server = subprocess.Popen([os.environ["PROGRAM"]], env=os.environ | settings, stdout=log, stderr=log)
+try:
+    main()
+except BaseException:
+    with open("server.log") as log:
+        print(log.read()[-3000:])
+    raise
+finally:
+    server.terminate()
+    server.wait()
