@@ -4,7 +4,7 @@ import error
 import json { Json }
 import time { Date }
 import server/db
-import server/http { MaybeStaff }
+import server/http { MaybeStaff, Request }
 import server/members_sql
 import server/sheets
 import server/verbs { Verbs }
@@ -27,9 +27,10 @@ data Line is Json, Csv {
 
 data Ledger is Json { days: List<Line> }
 
-fn show_ledger(viewer: MaybeStaff<Text>, rider: Str) -> Ledger {
-  efforts = db.snapshot(tx => rides.efforts_of(viewer, edit tx, rider))
-  entries = ledger.build(efforts, time.date(Clock.now()))
+fn show_ledger(viewer: MaybeStaff<Text>, request: Request, rider: Str) -> Ledger {
+  training = db.snapshot(tx => rides.training_of(viewer, edit tx, rider))
+  today = time.date(Clock.now())
+  entries = request.compute(() => ledger.build(training.efforts(), today))
   Ledger {
     days: entries.map(entry => Line {
       day: entry.day,
@@ -44,10 +45,10 @@ fn rounded(load: Load) -> Hundredths {
   Hundredths.from_decimal(load, :half_up) else panic("a number with fewer places always fits")
 }
 
-fn export_ledger(viewer: MaybeStaff<Text>, rider: Str) -> http.Response {
+fn export_ledger(viewer: MaybeStaff<Text>, request: Request, rider: Str) -> http.Response {
   var sheet = csv.Writer.for_people(',')
   sheet.write_header<Line>()
-  for line in show_ledger(viewer, rider).days {
+  for line in show_ledger(viewer, request, rider).days {
     sheet.write_record(line) catch _ { panic("a line has the header's columns") }
   }
 

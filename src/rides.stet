@@ -21,7 +21,8 @@ import ./scoring { Intensity, Seconds, Stress, Threshold, Thresholds }
 import ./stream { Stream }
 import ./thresholds
 
-// For each rider. It's two a day for 27 years.
+// For each rider. It's two a day for 27 years, and it keeps any day's stress within a
+// `ledger.Load`.
 const max_rides = 20_000
 
 pub fn add_routes(edit router: http.Router<Text>) {
@@ -138,13 +139,19 @@ fn delete_ride(owner: MaybeStaff<Text>, edit tx: Tx, id: Uuid) {
   tx.must_change("delete from {access.own_rides(owner)} where id = {id}")
 }
 
-// Returns what each of the rider's rides brings to their ledger. One that's too short to have a
-// stress adds nothing.
-pub fn efforts_of(viewer: MaybeStaff<Text>, edit tx: Tx, rider: Str) -> List<Effort> {
+// All that a rider's ledger is worked out from.
+pub type Training { rides: List<Ride>, history: Thresholds }
+
+pub fn training_of(viewer: MaybeStaff<Text>, edit tx: Tx, rider: Str) -> Training {
   history = thresholds.of_rider(viewer, edit tx, rider)
   rides = tx.all<Ride>("""
     select id, day, seconds, normalized_power from {access.visible_rides(viewer)}
     where rider_id = {rider}
     """)
-  rides.map(ride => Effort { day: ride.day, stress: ride.scored(history).stress else 0.00 })
+  Training { rides, history }
+}
+
+// A ride that's too short to have a stress adds nothing.
+pub fn Training.efforts(self) -> List<Effort> {
+  @rides.map(ride => Effort { day: ride.day, stress: ride.scored(@history).stress else 0.00 })
 }
