@@ -13,3 +13,19 @@
 5. A day with no rides decays both of my loads and adds nothing.
 6. Only I and the coaches see my training.
 7. Only someone who can read my mail can choose my password, and a code works once.
+
+## Other rules
+- A ride runs from its file's first row through its last, so `second` may start anywhere. A dropout at either end only counts if the file has a row for it.
+- The first rolling value is at the 30th sample. Shorter windows before it aren't averaged in.
+- A ride under 30 samples is kept, with null for its normalized power, intensity and stress, and adds nothing to the ledger.
+- Normalized power is rounded to hundredths, and intensity and stress are each worked out from that. A half is rounded up.
+- Both loads start at zero before the first ride. They're carried in millionths, rounded down, and a day's row has them as of that day's end.
+- A ride belongs wholly to the `day` that's sent with it. A ride's or a threshold's day can be from 1980 through tomorrow in UTC, since a rider may be ahead of it. The ledger's today is UTC's, and it runs on to a ride that's dated tomorrow.
+- Setting, correcting or deleting a threshold scores the rides that it covers again, including those already uploaded.
+- The same samples for the same rider and day get 409 `duplicate_ride`. Under another day they're another ride, so delete a ride that was misdated. The `idempotency-key` header is ignored.
+- A file with a bad row is refused whole, with 400 `bad_ride_file` and its line. That includes a repeated second and a reading over 5,000 W.
+- Neither the file nor its samples are kept, only the ride's duration, its normalized power and a hash.
+- A ride lasts at most 48 hours, an upload is at most 20 MB, and a threshold is 20 to 1,000 W. A rider can have 20,000 rides and 1,000 threshold changes, and one more gets 409.
+- Every coach sees every rider. A coach has no rides, and can't upload or delete one. Another rider's data gets 404, as if it didn't exist.
+- Adding a rider again before they've joined mails a new code, ends the old one and replaces the starting threshold. Once they've joined, it gets 409.
+- `/forgot` answers 202 for any address, and sends nothing while an unused code is under ten minutes old. A password needs 8 characters and can't be a well-known one, and a session lasts 30 days.
