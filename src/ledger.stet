@@ -93,12 +93,7 @@ fn daily_stress(efforts: [Effort], first: Int, day_count: Size) -> List<Stress> 
   claim every at, total in result { total.units == stress_on(efforts, first + at) }
 
   var totals = List<Stress>.filled(day_count, 0.00)
-  for done, effort in efforts {
-    invariant totals.size == day_count
-    invariant every at, total in totals { total.units == stress_on(efforts[..done], first + at) }
-
-    totals[effort.day.day_number() - first] += effort.stress
-  }
+  for effort in efforts { totals[effort.day.day_number() - first] += effort.stress }
 
   totals
 }
