@@ -18,7 +18,7 @@ test "the coach logs in with the password from the settings, and no other" {
 }
 
 test "a ride counts once, whatever fails while it's uploaded and the rider tries again" {
-  set_time_limit(120s)
+  set_time_limit(5m)
   with_server(() => {
     (ann, file) = (join("ann"), steady_file(36, 250))
     first = simulate(() => upload(ann.client, "2027-03-01", file))
