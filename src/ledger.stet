@@ -46,6 +46,10 @@ spec fn stress_on(efforts: [Effort], day_number: Int) -> Int {
   efforts.sum(effort => if effort.day.day_number() == day_number { effort.stress.units } else { 0 })
 }
 
+spec fn has_ride_on(efforts: [Effort], day_number: Int) -> Bool {
+  any effort in efforts { effort.day.day_number() == day_number }
+}
+
 spec fn loads_before(entries: [Entry], at: Int) -> Loads {
   if 1 <= at <= entries.size { entries[at - 1].loads } else { Loads {} }
 }
@@ -54,6 +58,13 @@ spec fn loads_before(entries: [Entry], at: Int) -> Loads {
 // that's later. The rides may be in any order.
 pub fn build(efforts: [Effort], today: Date) -> List<Entry> {
   claim result.is_empty() == efforts.is_empty()
+
+  // It starts on a day with a ride. It reaches today, and only goes further for a ride.
+  claim if result.first() is some(entry) { has_ride_on(efforts, entry.day.day_number()) }
+  claim if result.last() is some(entry) {
+    entry.day.day_number() >= today.day_number()
+      and (entry.day == today or has_ride_on(efforts, entry.day.day_number()))
+  }
 
   // No day is skipped or repeated, and every ride's day is there.
   claim every at, entry in result { entry.day.day_number() == result[0].day.day_number() + at }

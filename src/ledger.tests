@@ -16,6 +16,12 @@ test "the ledger is empty without rides, and reaches a ride that's dated after t
   expect build(efforts, day(0)).map(entry => entry.day) == [day(-1), day(0), day(1)]
 }
 
+test "the ledger starts at the first ride, even if that has no stress or is after today" {
+  first = each(-2, 0, 1)
+  entries = build([Effort { day: day(first), stress: 0.00 }], day(0))
+  expect entries.map(entry => entry.day) == day(first).through(day(max(first, 0)))
+}
+
 test "years of the same training settle at its daily stress, and years of rest at zero" {
   entries = build(List.filled_by(1_000, n => Effort { day: day(n), stress: 100.00 }), day(2_000))
   expect 99.9999 <= entries[999].loads.chronic <= 100.0
