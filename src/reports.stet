@@ -1,48 +1,27 @@
 // Shows a rider's ledger, as JSON or as a sheet.
-import csv { Csv }
+import csv
 import error
 import json { Json }
-import time { Date }
+import time
 import server/db
 import server/http { MaybeStaff, Request }
 import server/members_sql
 import server/sheets
 import server/verbs { Verbs }
-import ./ledger { Load }
-import ./power { Hundredths }
 import ./rides
-import ./scoring { Stress }
+import ./training { Line }
 
 pub fn add_routes(edit router: http.Router<Text>) {
   router.read("GET /riders/:rider/ledger", show_ledger)
   router.read("GET /riders/:rider/ledger.csv", export_ledger)
 }
 
-data Line is Json, Csv {
-  day: Date,
-  stress: Stress,
-  chronic_load: Hundredths,
-  acute_load: Hundredths,
-}
-
 data Ledger is Json { days: List<Line> }
 
 fn show_ledger(viewer: MaybeStaff<Text>, request: Request, rider: Str) -> Ledger {
-  training = db.snapshot(tx => rides.training_of(viewer, edit tx, rider))
+  stored = db.snapshot(tx => rides.training_of(viewer, edit tx, rider))
   today = time.date(Clock.now())
-  entries = request.compute(() => ledger.build(training.efforts(), today))
-  Ledger {
-    days: entries.map(entry => Line {
-      day: entry.day,
-      stress: entry.stress,
-      chronic_load: rounded(entry.loads.chronic),
-      acute_load: rounded(entry.loads.acute),
-    }),
-  }
-}
-
-fn rounded(load: Load) -> Hundredths {
-  Hundredths.from_decimal(load, :half_up) else panic("a number with fewer places always fits")
+  Ledger { days: request.compute(() => stored.lines(today)) }
 }
 
 fn export_ledger(viewer: MaybeStaff<Text>, request: Request, rider: Str) -> http.Response {

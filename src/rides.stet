@@ -1,10 +1,8 @@
 // Riders upload their rides. A ride's row has only what comes from its file. Its intensity and
 // stress are worked out when it's read, so they follow a threshold that's corrected afterward.
 import error
-import json { Json }
 import multipart
 import sha256
-import sql { Row }
 import time { Date }
 import uuid { Uuid }
 import server/db { Page, Tx }
@@ -14,12 +12,11 @@ import server/row
 import server/verbs { Verbs }
 import ./access
 import ./calendar
-import ./ledger { Effort }
-import ./power { Power }
+import ./power
 import ./ride_file { BadFile }
-import ./scoring { Intensity, Seconds, Stress, Threshold, Thresholds }
 import ./stream { Stream }
 import ./thresholds
+import ./training { Ride, ScoredRide, Training }
 
 // For each rider. It's two a day for 27 years, and it keeps any day's stress within a
 // `ledger.Load`.
@@ -33,33 +30,6 @@ pub fn add_routes(edit router: http.Router<Text>) {
 
   router.query("GET /riders/:rider/rides", list_rides)
   router.change("DELETE /rides/:id", delete_ride)
-}
-
-data Ride is Row { id: Uuid, day: Date, seconds: Seconds, normalized_power: Power? }
-
-data ScoredRide {
-  id: Uuid,
-  day: Date,
-  seconds: Seconds,
-  normalized_power: Power?,
-  threshold: Threshold,
-  intensity: Intensity?,
-  stress: Stress?,
-}
-
-ScoredRide is Json { writes_null = true }
-
-fn Ride.scored(self, history: Thresholds) -> ScoredRide {
-  threshold = history.on(@day)
-  ScoredRide {
-    id: @id,
-    day: @day,
-    seconds: @seconds,
-    normalized_power: @normalized_power,
-    threshold,
-    intensity: @normalized_power.map(watts => scoring.intensity(watts, threshold)),
-    stress: @normalized_power.map(watts => scoring.stress(@seconds, watts, threshold)),
-  }
 }
 
 data Upload { ride: Ride, samples_hash: [u8; 32] }
@@ -139,9 +109,6 @@ fn delete_ride(owner: MaybeStaff<Text>, edit tx: Tx, id: Uuid) {
   tx.must_change("delete from {access.own_rides(owner)} where id = {id}")
 }
 
-// All that a rider's ledger is worked out from.
-pub type Training { rides: List<Ride>, history: Thresholds }
-
 pub fn training_of(viewer: MaybeStaff<Text>, edit tx: Tx, rider: Str) -> Training {
   history = thresholds.of_rider(viewer, edit tx, rider)
   rides = tx.all<Ride>("""
@@ -149,9 +116,4 @@ pub fn training_of(viewer: MaybeStaff<Text>, edit tx: Tx, rider: Str) -> Trainin
     where rider_id = {rider}
     """)
   Training { rides, history }
-}
-
-// A ride that's too short to have a stress adds nothing.
-pub fn Training.efforts(self) -> List<Effort> {
-  @rides.map(ride => Effort { day: ride.day, stress: ride.scored(@history).stress else 0.00 })
 }
