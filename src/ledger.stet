@@ -31,7 +31,7 @@ fn decay(load: Load, stress: Stress, days: Int) -> Load {
   Millionths.units(load.units + (stress.units * 10_000 - load.units).floor_div(days))
 }
 
-spec fn follows(before: Loads, stress: Stress, after: Loads) -> Bool {
+pub spec fn follows(before: Loads, stress: Stress, after: Loads) -> Bool {
   after.chronic.units == (41 * before.chronic.units + 10_000 * stress.units) / 42
     and after.acute.units == (6 * before.acute.units + 10_000 * stress.units) / 7
 }
@@ -50,7 +50,7 @@ spec fn has_ride_on(efforts: [Effort], day_number: Int) -> Bool {
   any effort in efforts { effort.day.day_number() == day_number }
 }
 
-spec fn loads_before(entries: [Entry], at: Int) -> Loads {
+pub spec fn loads_before(entries: [Entry], at: Int) -> Loads {
   if 1 <= at <= entries.size { entries[at - 1].loads } else { Loads {} }
 }
 

@@ -34,7 +34,7 @@ pub type Intensity = Decimal(3)
 pub type Stress = Hundredths where it >= 0
 
 // Whether `rounded` is the whole number nearest to `above` / `below`, with a half rounded up.
-spec fn is_nearest(rounded: Int, above: Int, below: Int) -> Bool {
+pub spec fn is_nearest(rounded: Int, above: Int, below: Int) -> Bool {
   (2 * rounded - 1) * below <= 2 * above < (2 * rounded + 1) * below
 }
 

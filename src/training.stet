@@ -4,9 +4,9 @@ import json { Json }
 import sql { Row }
 import time { Date }
 import uuid { Uuid }
-import ./ledger { Effort, Load }
+import ./ledger { Effort, Entry, Load }
 import ./power { Hundredths, Power }
-import ./scoring { Intensity, Seconds, Stress, Threshold, Thresholds }
+import ./scoring { Intensity, Seconds, Stress, Threshold, Thresholds, is_nearest }
 
 pub data Ride is Row { id: Uuid, day: Date, seconds: Seconds, normalized_power: Power? }
 
@@ -23,6 +23,18 @@ pub data ScoredRide {
 ScoredRide is Json { writes_null = true }
 
 pub fn Ride.scored(self, history: Thresholds) -> ScoredRide {
+  claim result.id == @id and result.day == @day
+  claim result.seconds == @seconds and result.normalized_power == @normalized_power
+
+  // It's scored from its own duration and power, and the threshold of its own day.
+  claim result.threshold == history.on(@day)
+  claim if @normalized_power is some(watts) {
+    result.intensity == some(scoring.intensity(watts, result.threshold))
+      and result.stress == some(scoring.stress(@seconds, watts, result.threshold))
+  } else {
+    result.intensity is none and result.stress is none
+  }
+
   threshold = history.on(@day)
   ScoredRide {
     id: @id,
@@ -47,7 +59,33 @@ pub data Line is Json, Csv {
 }
 
 pub fn Training.lines(self, today: Date) -> List<Line> {
-  ledger.build(@efforts(), today).map(entry => Line {
+  claim result.is_empty() == @rides.is_empty()
+
+  // It starts on a day with a ride. It reaches today, and only goes further for a ride.
+  claim if result.first() is some(line) { @has_ride_on(line.day.day_number()) }
+  claim if result.last() is some(line) {
+    line.day.day_number() >= today.day_number()
+      and (line.day == today or @has_ride_on(line.day.day_number()))
+  }
+
+  // No day is skipped or repeated, and every ride's day is there.
+  claim every at, line in result { line.day.day_number() == result[0].day.day_number() + at }
+  claim every ride in @rides {
+    0 <= ride.day.day_number() - result[0].day.day_number() < result.size
+  }
+
+  // A day has the stress of its own rides, each once.
+  claim every line in result { line.stress.units == @stress_on(line.day.day_number()) }
+
+  // The chronic column has the 42-day load and the acute one the 7-day load, to a hundredth.
+  claim every at, line in result {
+    is_nearest(line.chronic_load.units, @load_after(result[0].day, at + 1, 42), 10_000)
+      and is_nearest(line.acute_load.units, @load_after(result[0].day, at + 1, 7), 10_000)
+  }
+
+  entries = ledger.build(@efforts(), today)
+  proof loads_are_carried(self, entries, entries.size)
+  entries.map(entry => Line {
     day: entry.day,
     stress: entry.stress,
     chronic_load: rounded(entry.loads.chronic),
@@ -61,5 +99,49 @@ fn Training.efforts(self) -> List<Effort> {
 }
 
 fn rounded(load: Load) -> Hundredths {
+  claim is_nearest(result.units, load.units, 10_000)
+
   Hundredths.from_decimal(load, :half_up) else panic("a number with fewer places always fits")
+}
+
+// ## What the ledger has to be
+spec fn Training.has_ride_on(self, day_number: Int) -> Bool {
+  any ride in @rides { ride.day.day_number() == day_number }
+}
+
+// In hundredths.
+spec fn stress_of(ride: Ride, history: Thresholds) -> Int {
+  watts = ride.normalized_power else return 0
+  scoring.stress(ride.seconds, watts, history.on(ride.day)).units
+}
+
+spec fn Training.stress_on(self, day_number: Int) -> Int {
+  @rides.sum(ride => if ride.day.day_number() == day_number {
+    stress_of(ride, @history)
+  } else {
+    0
+  })
+}
+
+// In millionths, after `count` days that begin with `first`. It starts at zero, and each day it
+// moves 1/`period` of the way to that day's stress.
+spec fn Training.load_after(self, first: Date, count: Int, period: Int) -> Int {
+  if count < 1 or period < 1 { return 0 }
+  stress = @stress_on(first.day_number() + count - 1)
+  ((period - 1) * @load_after(first, count - 1, period) + 10_000 * stress) / period
+}
+
+proof fn loads_are_carried(training: Training, entries: [Entry], count: Int) {
+  require 0 <= count <= entries.size
+  require every at, entry in entries {
+    entry.stress.units == training.stress_on(entries[0].day.day_number() + at)
+      and ledger.follows(ledger.loads_before(entries, at), entry.stress, entry.loads)
+  }
+
+  claim every at in 0..count {
+    entries[at].loads.chronic.units == training.load_after(entries[0].day, at + 1, 42)
+      and entries[at].loads.acute.units == training.load_after(entries[0].day, at + 1, 7)
+  }
+
+  if count > 0 { loads_are_carried(training, entries, count - 1) }
 }
