@@ -1,4 +1,6 @@
 // From a rider's stored rides and thresholds to the numbers that they're shown.
+part training_harms
+
 import csv { Csv }
 import json { Json }
 import sql { Row }

@@ -1,0 +1,112 @@
+// What must never happen to a rider's ledger. Nothing calls these, and `stet prove` proves them.
+part of training
+
+// A day with no rides adds nothing, and neither load is shown higher than the day before.
+pub proof fn rest_adds_nothing(training: Training, today: Date, at: Int) {
+  claim if training.lines(today) returns lines and 1 <= at < lines.size {
+    if every ride in training.rides { ride.day != lines[at].day } {
+      lines[at].stress == 0.00
+        and lines[at].chronic_load <= lines[at - 1].chronic_load
+        and lines[at].acute_load <= lines[at - 1].acute_load
+    }
+  }
+}
+
+// Rounding never builds up. However long the ledger is, the load that's carried is below the exact
+// one by less than `period` millionths.
+pub proof fn rounding_never_builds_up(training: Training, first: Date, count: Int, period: Int) {
+  require count >= 0, period == 42 or period == 7
+
+  spec carried = training.load_after(first, count, period)
+  spec scale = period.power(count)
+
+  claim carried >= 0
+  claim carried * scale <= training.exact_load(first, count, period) < (carried + period) * scale
+
+  if count > 0 { rounding_never_builds_up(training, first, count - 1, period) }
+}
+
+// What `load_after` would be if it never rounded, times `period` to the power of `count`.
+spec fn Training.exact_load(self, first: Date, count: Int, period: Int) -> Int {
+  if count < 1 { return 0 }
+  stress = @stress_on(first.day_number() + count - 1)
+  (period - 1) * @exact_load(first, count - 1, period) + 10_000 * stress * period.power(count - 1)
+}
+
+// Whatever thresholds are set, corrected or deleted for days after `day`, and however much later
+// it's read, the ledger through `day` stays as it was.
+pub proof fn later_thresholds_leave_the_past(
+  before: Training,
+  after: Training,
+  day: Date,
+  today: Date,
+  later: Date,
+) {
+  require agree_through(before, after, day)
+
+  claim if before.lines(today) returns was and after.lines(later) returns now {
+    every at in 0..min(was.size, now.size) {
+      if was[at].day <= day { now[at] == was[at] }
+    }
+  }
+
+  if before.lines(today) returns was and after.lines(later) returns now and was.size > 0 {
+    prove was[0].day == now[0].day
+    prove every at in 0..min(was.size, now.size) {
+      if was[at].day <= day { now[at] == was[at] }
+    } by {
+      time.epoch_day_is_monotonic(day, was[at].day)
+      same_stress(before, after, day, was[at].day.day_number())
+      same_load(before, after, day, was[0].day, at + 1, 42)
+      same_load(before, after, day, was[0].day, at + 1, 7)
+    }
+  }
+}
+
+spec fn agree_through(before: Training, after: Training, day: Date) -> Bool {
+  before.rides == after.rides
+    and before.history.starting == after.history.starting
+    and before.history.changes.filter(change => change.day <= day)
+      == after.history.changes.filter(change => change.day <= day)
+}
+
+proof fn same_load(
+  before: Training,
+  after: Training,
+  day: Date,
+  first: Date,
+  count: Int,
+  period: Int,
+) {
+  require agree_through(before, after, day), first.day_number() + count - 1 <= day.day_number()
+
+  claim before.load_after(first, count, period) == after.load_after(first, count, period)
+
+  if count > 0 {
+    same_load(before, after, day, first, count - 1, period)
+    same_stress(before, after, day, first.day_number() + count - 1)
+  }
+}
+
+proof fn same_stress(before: Training, after: Training, day: Date, day_number: Int) {
+  require agree_through(before, after, day), day_number <= day.day_number()
+
+  claim before.stress_on(day_number) == after.stress_on(day_number)
+
+  prove every ride in before.rides {
+    if ride.day.day_number() == day_number {
+      before.history.on(ride.day) == after.history.on(ride.day)
+    }
+  } by {
+    time.epoch_day_is_monotonic(day, ride.day)
+    narrows(before.history.changes, ride.day, day)
+    narrows(after.history.changes, ride.day, day)
+  }
+}
+
+proof fn narrows(changes: [scoring.ThresholdChange], earlier: Date, day: Date) {
+  require earlier <= day
+
+  claim changes.filter(change => change.day <= day).filter(change => change.day <= earlier)
+    == changes.filter(change => change.day <= earlier)
+}
