@@ -1,6 +1,6 @@
 // Reads a ride file, which is CSV whose header names the columns `second` and `watts`.
 import csv
-import ./stream { Second, Stream, Watts }
+import ./stream { Reading, Second, Stream, Watts }
 
 // This bounds the memory that one row can take.
 const max_columns = 1_000
@@ -19,19 +19,42 @@ pub table Problem | message: Literal {
 pub data BadFile { line: Int, problem: Problem }
 
 pub fn read(bytes: [u8]) -> Stream {
+  // Every valid file is accepted, and no other.
+  claim succeeds == is_ride_file(bytes)
+
+  // The samples are those of all of the file's rows, with zero at every other second.
+  claim if succeeds { result.is_made_of(readings_in(bytes)) }
+
   text = bytes.utf8() else fail BadFile { line: 1, problem: :not_csv }
   read_rows(text) catch csv.ParseError(e) { fail BadFile { line: e.line, problem: :not_csv } }
 }
 
 fn read_rows(text: Str) -> Stream {
+  claim if is_ride_file(text) { succeeds }
+  claim if succeeds { is_ride_file(text) and result.is_made_of(readings_in(text)) }
+
   var rows = csv.named_reader(text, ',', max_columns), ride = Stream.new()
   second_column = find_column(rows.names, "second")
   watts_column = find_column(rows.names, "watts")
 
+  spec cells = table_in(text)
+  spec readings = readings_in(text)
+  spec var done = 0
+  prove is_past_row(rows, text, 0) and has_cells(rows.names, cells[0]) and is_good_header(cells[0])
+  prove column_of(cells[0], "second") == some(second_column)
+  prove column_of(cells[0], "watts") == some(watts_column)
+
   while rows.next() {
+    invariant is_past_row(rows, text, done) and ride.is_made_of(readings[..done])
+    invariant every at in 1..done + 1 { is_good_row(cells[at], cells[0]) }
+    invariant every at in 1..done { readings[at - 1].second < readings[at].second }
+
+    prove is_past_row(rows, text, done + 1) and has_cells(rows.row, cells[done + 1])
     line = rows.line
     second = parse_second(rows.row[second_column].trim(), line)
     watts = parse_watts(rows.row[watts_column].trim(), line)
+    prove readings[done].second == second and (readings[done].watts else 0) == (watts else 0)
+    spec done += 1
     ride.record(second, watts) catch refusal {
       match refusal {
         :out_of_order => fail BadFile { line, problem: :out_of_order }
@@ -59,4 +82,80 @@ fn parse_watts(cell: Str, line: Int) -> Watts? {
   if cell.is_empty() { return none }
   if cell.to_int() is some(number) and Watts.of(number) is some(watts) { return watts }
   fail BadFile { line, problem: :bad_watts }
+}
+
+// ## What a file says
+// Its rows, header first, as the CSV library's specification of RFC 4180 has them.
+spec fn table_in(file: [u8]) -> List<List<List<u8>>> {
+  csv.table_of(csv.without_bom(file, true), ',')
+}
+
+spec fn column_of(header: [List<u8>], name: [u8]) -> Int? {
+  header.find_where(cell => cell.trim().equals_no_case_ascii(name))
+}
+
+spec fn cell_in(row: [List<u8>], header: [List<u8>], name: [u8]) -> [u8] {
+  column = column_of(header, name) else return []
+  if 0 <= column < row.size { row[column].trim() } else { [] }
+}
+
+// A reading for each row after the header.
+pub spec fn readings_in(file: [u8]) -> [Reading] {
+  rows = table_in(file)
+  if rows.size == 0 { return [] }
+  rows[1..].map(row => Reading {
+    second: parsed_int(cell_in(row, rows[0], "second")) else -1,
+    watts: parsed_int(cell_in(row, rows[0], "watts")),
+  })
+}
+
+// ## Which files are valid
+// The limits are written out, so that a slip in one of the code's doesn't change these too.
+pub spec fn is_ride_file(file: [u8]) -> Bool {
+  (rows, readings) = (table_in(file), readings_in(file))
+  is_utf8(file)
+    and is_csv(csv.without_bom(file, true))
+    and rows.size >= 2
+    and is_good_header(rows[0])
+    and (every at in 1..rows.size { is_good_row(rows[at], rows[0]) })
+    and (every at in 1..readings.size { readings[at - 1].second < readings[at].second })
+    and (every reading in readings { reading.second - readings[0].second < 48 * 3_600 })
+}
+
+spec fn is_csv(text: [u8]) -> Bool { csv.is_table(text, ',', 1_000) }
+
+spec fn is_good_header(header: [List<u8>]) -> Bool {
+  column_of(header, "second") is not none
+    and column_of(header, "watts") is not none
+    and every at, name in header {
+      name.size == 0 or every i in 0..at { header[i] != name }
+    }
+}
+
+spec fn is_good_row(row: [List<u8>], header: [List<u8>]) -> Bool {
+  (second, watts) = (cell_in(row, header, "second"), cell_in(row, header, "watts"))
+  row.size == header.size
+    and is_number_up_to(second, 1_000_000_000_000)
+    and (watts.size == 0 or is_number_up_to(watts, 5_000))
+}
+
+spec fn is_number_up_to(cell: [u8], most: Int) -> Bool {
+  parsed_int(cell) is some(number) and 0 <= number <= most
+}
+
+// ## How far the reader has got
+// Whether it has read the header and `count` more rows, all of which were valid CSV.
+spec fn is_past_row(reader: csv.Reader, file: [u8], count: Int) -> Bool {
+  rows = table_in(file)
+  0 <= count < rows.size
+    and rows[count + 1..] == csv.table_of(reader.remaining(), ',')
+    and is_csv(reader.remaining()) == is_csv(csv.without_bom(file, true))
+    and reader.has_usable_header()
+    and reader.names.size == rows[0].size
+    and reader.separator_byte() == ','
+    and reader.max_cells == 1_000
+}
+
+spec fn has_cells(row: [Text], cells: [List<u8>]) -> Bool {
+  row.size == cells.size and every at, cell in row { cell.bytes == cells[at] }
 }

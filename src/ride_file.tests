@@ -40,6 +40,16 @@ test "a file with no header, no samples or no text is refused" {
   expect read([0x0e, 0xff, 0xfe]) fails BadFile { problem: :not_csv, .. }
 }
 
+test "a header has up to 1,000 columns, and repeats no name" {
+  expect read("second,watts{",".repeat(998)}\n0,7{",".repeat(998)}").samples == [7]
+  expect read("second,watts{",".repeat(999)}\n0,7{",".repeat(999)}") fails BadFile {
+    line: 1,
+    problem: :not_csv,
+  }
+
+  expect read("second,watts,lap,lap\n0,7,1,1") fails BadFile { line: 1, problem: :not_csv }
+}
+
 test "the longest ride and the highest power are accepted" {
   samples = samples_in("0,5000\n172799,5000")
   expect samples.size == 172_800 and samples.sum() == 10_000

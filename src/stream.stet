@@ -49,3 +49,21 @@ pub fn Stream.record(edit self, second: Second, watts: Watts?) {
   @samples.grow_to(elapsed, 0)
   @samples.push(watts else 0)
 }
+
+// ## What a whole ride has to be
+pub spec data Reading { second: Int, watts: Int? }
+
+// The sample count is the last second − the first second + 1, each reading is at its own second,
+// and a second with no reading, or an empty one, is zero watts.
+pub spec fn Stream.is_made_of(self, readings: [Reading]) -> Bool {
+  if readings.size == 0 { return @samples.size == 0 }
+  (first, last) = (readings[0].second, readings[readings.size - 1].second)
+  @start == first
+    and @samples.size == last - first + 1
+    and (every reading in readings {
+      first <= reading.second <= last and @samples[reading.second - first] == (reading.watts else 0)
+    })
+    and (every at, watts in @samples {
+      watts == 0 or any reading in readings { reading.second == first + at }
+    })
+}
