@@ -52,6 +52,20 @@ fn read_upload(
 }
 
 fn analyze(id: Uuid, day: Date, file: [u8]) -> Upload {
+  claim succeeds == ride_file.is_ride_file(file)
+  claim if succeeds { result.ride.id == id and result.ride.day == day }
+
+  // The duration runs from the file's first row through its last.
+  spec readings = ride_file.readings_in(file)
+  claim if succeeds {
+    result.ride.seconds == readings[readings.size - 1].second - readings[0].second + 1
+  }
+
+  claim if succeeds and ride_file.read(file) returns stream {
+    result.ride.normalized_power == power.normalized(stream)
+      and result.samples_hash == sha256.sha256(sample_bytes(stream))
+  }
+
   recorded = ride_file.read(file) catch e {
     fail error.bad_request("line {e.line}: {e.problem.message}", code: "bad_ride_file")
   }
@@ -63,14 +77,18 @@ fn analyze(id: Uuid, day: Date, file: [u8]) -> Upload {
     normalized_power: power.normalized(recorded),
   }
 
-  Upload { ride, samples_hash: hash_samples(recorded) }
+  // The samples are hashed and not the file, so a ride is still known when it's exported again.
+  Upload { ride, samples_hash: sha256.sha256(sample_bytes(recorded)) }
 }
 
-// The samples are hashed and not the file, so a ride is still known when it's exported again.
-fn hash_samples(recorded: Stream) -> [u8; 32] {
+fn sample_bytes(recorded: Stream) -> List<u8> {
+  // Every sample can be read back, so two rides only have the same bytes if they're the same.
+  claim result.size == 2 * recorded.samples.size
+  claim every at, watts in recorded.samples { watts == 256 * result[2 * at] + result[2 * at + 1] }
+
   var bytes = List<u8>()
   for watts in recorded.samples { bytes.put_be16(u16(watts)) }
-  sha256.sha256(bytes)
+  bytes
 }
 
 fn add_ride(uploader: MaybeStaff<Text>, edit tx: Tx, upload: Upload) -> Created<ScoredRide> {
