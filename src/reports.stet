@@ -2,14 +2,14 @@
 import csv
 import error
 import json { Json }
-import time
+import time { Date }
 import server/db
 import server/http { MaybeStaff, Request }
 import server/members_sql
 import server/sheets
 import server/verbs { Verbs }
 import ./rides
-import ./training { Line }
+import ./training { Line, Training }
 
 pub fn add_routes(edit router: http.Router<Text>) {
   router.read("GET /riders/:rider/ledger", show_ledger)
@@ -19,15 +19,47 @@ pub fn add_routes(edit router: http.Router<Text>) {
 data Ledger is Json { days: List<Line> }
 
 fn show_ledger(viewer: MaybeStaff<Text>, request: Request, rider: Str) -> Ledger {
+  // It's the ledger of this rider's training, as of today in UTC.
+  claim if succeeds { compute_lines returned result.days }
+  claim before compute_lines(_, fetched, today) {
+    rides.training_of(rider: rider) returned fetched
+      and any Clock.now() returned now { today == time.date(now) }
+  }
+
   stored = db.snapshot(tx => rides.training_of(viewer, edit tx, rider))
-  today = time.date(Clock.now())
-  Ledger { days: request.compute(() => stored.lines(today)) }
+  Ledger { days: compute_lines(request, stored, time.date(Clock.now())) }
+}
+
+// Other requests run meanwhile, since a ledger may be decades long.
+fn compute_lines(request: Request, stored: Training, today: Date) -> List<Line> {
+  claim if succeeds { result == stored.lines(today) }
+
+  request.compute(() => stored.lines(today))
 }
 
 fn export_ledger(viewer: MaybeStaff<Text>, request: Request, rider: Str) -> http.Response {
+  // The sheet is given each of that ledger's lines, once and in order.
+  claim before csv.Writer.write_record<Line>(_, written) {
+    any show_ledger(_, _, asked) returned shown {
+      asked == rider and shown.days.get(csv.Writer.write_record<Line>.calls.size) == some(written)
+    }
+  }
+
+  claim if succeeds {
+    any show_ledger(_, _, _) returned shown {
+      csv.Writer.write_record<Line>.calls.size == shown.days.size
+    }
+  }
+
+  // A rider's address is only looked up for someone who has been let see their ledger.
+  claim before members_sql.get(id) { show_ledger(rider: id) returned _ }
+
   var sheet = csv.Writer.for_people(',')
   sheet.write_header<Line>()
-  for line in show_ledger(viewer, request, rider).days {
+  days = show_ledger(viewer, request, rider).days
+  for at, line in days {
+    invariant csv.Writer.write_record<Line>.calls.size == at
+
     sheet.write_record(line) catch _ { panic("a line has the header's columns") }
   }
 

@@ -92,6 +92,16 @@ fn sample_bytes(recorded: Stream) -> List<u8> {
 }
 
 fn add_ride(uploader: MaybeStaff<Text>, edit tx: Tx, upload: Upload) -> Created<ScoredRide> {
+  // The reply is the row that was saved, scored with the uploader's own thresholds.
+  claim if succeeds {
+    any thresholds.of_rider(_, _, rider) returned fetched {
+      rider == uploader.caller.id
+        and any Tx.execute_one<Ride>(_, _) returned some(saved) {
+          result.value == saved.scored(fetched)
+        }
+    }
+  }
+
   (rides, new) = (access.own_rides(uploader), upload.ride)
   if row.required(tx.one<Int>("select count(*) from {rides}")) >= max_rides {
     fail error.conflict(code: "too_many_rides")
@@ -116,6 +126,17 @@ fn list_rides(
   rider: Str,
   paging: Paging,
 ) -> Page<ScoredRide> {
+  // Each ride that was fetched is scored with this rider's thresholds.
+  claim if succeeds {
+    any thresholds.of_rider(_, _, asked) returned fetched {
+      asked == rider
+        and any Tx.page<Ride>(_, _, _, _) returned found {
+          result.items.size == found.items.size
+            and every at, ride in found.items { result.items[at] == ride.scored(fetched) }
+        }
+    }
+  }
+
   history = thresholds.of_rider(viewer, edit tx, rider)
   rides = access.visible_rides(viewer).where("rider_id = {rider}")
   page = tx.page<Ride>(rides, "day desc, id desc", paging.page())
@@ -128,6 +149,12 @@ fn delete_ride(owner: MaybeStaff<Text>, edit tx: Tx, id: Uuid) {
 }
 
 pub fn training_of(viewer: MaybeStaff<Text>, edit tx: Tx, rider: Str) -> Training {
+  // It has this rider's thresholds, and every ride that the statement returned.
+  claim if succeeds { thresholds.of_rider(rider: rider) returned result.history }
+  claim if succeeds {
+    any Tx.all<Ride>(_, _) returned found { found == result.rides }
+  }
+
   history = thresholds.of_rider(viewer, edit tx, rider)
   rides = tx.all<Ride>("""
     select id, day, seconds, normalized_power from {access.visible_rides(viewer)}
