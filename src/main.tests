@@ -1,6 +1,8 @@
 import tasks
 import server/access_test { Customer }
+import server/request_search
 import server/scenarios
+import server/test_db
 import ./team {
   coach, coach_email, coach_password, join, log_in, set_threshold, steady_file, upload, with_server,
 }
@@ -43,6 +45,22 @@ test "riders and the coach can all write at once" {
   })
 }
 
+test "a rider who's removed during an upload leaves no ride behind" {
+  with_server(() => {
+    (ann, remover) = (join("ann"), coach())
+    (uploaded, removed) = simulate(
+      only: [],
+      () => tasks.all(
+        () => upload(ann.client, "2027-03-01", steady_file(36, 250)).status(),
+        () => remover.delete(ann.path).status(),
+      ),
+    )
+
+    expect uploaded is 201 | 401 and removed == 204
+    expect test_db.rows("select id from ride").is_empty()
+  })
+}
+
 fn set_up_rider(name: Str) -> Customer {
   rider = join(name)
   watts = 100 + name.bytes.sum(letter => Int(letter)) % 100  // so that riders' numbers differ
@@ -71,4 +89,9 @@ fn set_up_rider(name: Str) -> Customer {
 test "each route keeps riders apart" {
   set_time_limit(5m)
   access_test.run(with_server, set_up_rider)
+}
+
+test "no sequence of requests panics or gets a 500" (seed: request_search.Seed) {
+  set_time_limit(5m)
+  request_search.run(with_server, seed, set_up_rider)
 }

@@ -13,6 +13,7 @@ from concurrent.futures import ThreadPoolExecutor
 
 COACH = {"email": "coach@example.com", "password": "a whistle and a stopwatch"}
 ANN = {"email": "ann@example.com", "password": "ann rides up hills"}
+BO = {"email": "bo@example.com", "password": "bo rides up hills"}
 MAX_SECONDS, MAX_RIDES, MAX_CHANGES = 172_800, 20_000, 1_000
 FIRST_DAY = datetime.date(1980, 1, 1)
 
@@ -81,6 +82,22 @@ def check_hostile_files(ann):
         expect(400, upload(ann, text))
 
 
+def join(coach, rider):
+    with open("server.log") as log:
+        mailed = len(re.findall("Code: ", log.read()))
+    expect(201, call("POST", "/riders", coach, {"email": rider["email"], "starting_threshold": 250}))
+    code = wait_for_log(rf"(?s)(?:.*?Code: ){{{mailed + 1}}}([\w-]+)")[1]
+    expect(204, call("POST", "/reset", body={"code": code, "password": rider["password"]}))
+    return json.loads(expect(200, call("POST", "/login", body=rider)))
+
+
+def check_quotas_are_apart(coach):
+    """A teammate's full quotas don't count against Bo, or his refusal would give them away."""
+    bo = join(coach, BO)
+    expect(201, upload(bo["token"], "second,watts\n0,1\n"))
+    expect(204, call("PUT", f"/riders/{bo['id']}/thresholds/2000-01-02", coach, {"watts": 20}))
+
+
 def check_longest_history(coach, ann, rider):
     """Both quotas are filled with the highest stress, all on the earliest day."""
     run_sql(f"""
@@ -96,6 +113,7 @@ def check_longest_history(coach, ann, rider):
     expect(204, call("PUT", f"{thresholds}/2000-01-01", coach, {"watts": 20}))
     expect(201, upload(ann, "second,watts\n" + "".join(f"{at},5000\n" for at in range(MAX_SECONDS))))
     assert "too_many_rides" in expect(409, upload(ann, "second,watts\n0,1\n"))
+    check_quotas_are_apart(coach)
 
     lines = expect(200, call("GET", f"/riders/{rider}/ledger.csv", coach)).splitlines()
     assert lines[1] == "1980-01-01,6000000000000.00,142857142857.14,857142857142.86", lines[1]
@@ -103,7 +121,7 @@ def check_longest_history(coach, ann, rider):
     assert len(lines) == (last_day - FIRST_DAY).days + 2 and lines[-1].endswith(",0.00,0.00,0.00")
 
     # The slowest ledger has every threshold before its rides. One ride stays, to keep it long.
-    run_sql(f"update ride set day = '{last_day}' where samples_hash <> int4send(1)")
+    run_sql(f"update ride set day = '{last_day}' where rider_id = '{rider}' and samples_hash <> int4send(1)")
     days = json.loads(expect(200, call("GET", f"/riders/{rider}/ledger", ann)))["days"]
     assert days[(last_day - FIRST_DAY).days]["stress"] == 3e8 * (MAX_RIDES - 1)
     assert len(json.loads(expect(200, call("GET", f"/riders/{rider}/rides", ann)))["items"]) == 100
@@ -113,10 +131,7 @@ def check_longest_history(coach, ann, rider):
 def main():
     wait_for_log("listening")
     coach = json.loads(expect(200, call("POST", "/login", body=COACH)))["token"]
-    expect(201, call("POST", "/riders", coach, {"email": ANN["email"], "starting_threshold": 250}))
-    code = wait_for_log(r"Code: ([\w-]+)")[1]
-    expect(204, call("POST", "/reset", body={"code": code, "password": ANN["password"]}))
-    ann = json.loads(expect(200, call("POST", "/login", body=ANN)))
+    ann = join(coach, ANN)
 
     check_longest_ride(ann["token"])
     check_hostile_files(ann["token"])
