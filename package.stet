@@ -8,3 +8,6 @@ limits src/main.stet
   // One file says which rows a statement can reach. Plain SQL can reach any.
   only src/access may use server/tables
   nobody may use db.unchecked
+
+  // A password is only chosen with a code that was mailed to its account's own address.
+  nobody may use members.set_password, members.set_name, members.add_account, other opt-outs

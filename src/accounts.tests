@@ -40,6 +40,21 @@ test "when two people use one code at once, only one sets the password" {
   })
 }
 
+test "a code sets only its own rider's password, and ends when they're removed" {
+  with_server(() => {
+    (_, bo) = (join("ann"), join("bo"))
+    ann_code = mailed_code(() => { _ = forget_password("ann") })
+    bo_code = mailed_code(() => { _ = forget_password("bo") })
+    expect team.choose_password(ann_code, new_password).status() == 204
+    expect team.log_in(email_of("bo"), new_password).status() == 401
+    expect bo.client.get("{bo.path}/rides").status() == 200
+
+    // The address may be someone else's by the time that it's added again.
+    expect coach().delete(bo.path).status() == 204 and team.invite("bo").status() == 201
+    expect team.choose_password(bo_code, new_password).status() == 403
+  })
+}
+
 test "a reset code expires after an hour" {
   with_server(() => {
     _ = join("ann")
