@@ -55,7 +55,6 @@ pub proof fn later_thresholds_leave_the_past(
     prove every at in 0..min(was.size, now.size) {
       if was[at].day <= day { now[at] == was[at] }
     } by {
-      time.epoch_day_is_monotonic(day, was[at].day)
       same_stress(before, after, day, was[at].day.day_number())
       same_load(before, after, day, was[0].day, at + 1, 42)
       same_load(before, after, day, was[0].day, at + 1, 7)
