@@ -11,7 +11,7 @@
 3. A ride is scored against the threshold that I had on its day, so a later threshold never rewrites my past.
 4. Each of my rides is in the ledger once, on its own day, however late or often I upload it.
 5. A day with no rides decays both of my loads and adds nothing.
-6. Only I and the coaches see my training.
+6. Only I and the coaches see my training. No reply to anyone else depends on it, even a refusal.
 7. Only someone who can read my mail can choose my password, and a code works once.
 
 ## Other rules
@@ -24,6 +24,7 @@
 - Setting, correcting or deleting a threshold scores the rides that it covers again, including those already uploaded.
 - The same samples for the same rider and day get 409 `duplicate_ride`. Under another day they're another ride, so delete a ride that was misdated. The `idempotency-key` header is ignored.
 - A file with a bad row is refused whole, with 400 `bad_ride_file` and its line. That includes a repeated second and a reading over 5,000 W.
+- A header may have up to 1,000 columns, and can't have the same name twice. Case and surrounding spaces don't matter in `second` and `watts`, and the first column that matches is used.
 - Neither the file nor its samples are kept, only the ride's duration, its normalized power and a hash.
 - A ride lasts at most 48 hours, an upload is at most 20 MB, and a threshold is 20 to 1,000 W. A rider can have 20,000 rides and 1,000 threshold changes, and one more gets 409.
 - Every coach sees every rider. A coach has no rides, and can't upload or delete one. Another rider's data gets 404, as if it didn't exist.

@@ -58,9 +58,18 @@ Intensity is normalized power ÷ threshold, and stress is hours × intensity² �
 
 ## What's proved, and what's tested
 These are proved for every input on which the code returns:
-- Each reading lands on its own second, every dropout is zero watts, and the sample count is the duration. Reading the CSV into those readings is only tested.
-- A ride has normalized power exactly when it has 30 samples or more. It's the exact value to the nearest hundredth of a watt, from windows of exactly 30 samples. It's never above the ride's highest sample or below its lowest.
-- The threshold for a day is the latest that was set by that day. Intensity and stress follow their formulas, correctly rounded, and an hour at the threshold is 100. Giving those formulas the right ride and threshold is only tested.
-- The ledger skips no day, has every ride's day, and gives each day the stress of just its own rides, in whatever order they come. Each day's loads follow from the day before, and a day with no stress lowers both until they're zero. Fetching the rides, where the ledger starts and ends, and rounding it for display are only tested.
+- **The file.** Every valid ride file can be read, and no other. Its sample count is its last second − its first second + 1, each reading is on its own second, and every other second is zero watts. An upload's duration, normalized power and hash are those of these samples. The proof starts from the file's bytes, and relies on the CSV library's claims.
+- **Normalized power.** A ride has it exactly when it has 30 samples or more. It's the exact value to the nearest hundredth of a watt, from windows of exactly 30 samples. It's never above the ride's highest sample or below its lowest.
+- **Scores.** A ride is scored from its own duration and power, and the latest threshold that's dated on or before its day. Intensity and stress follow their formulas, correctly rounded, and an hour at the threshold is 100. No threshold changes the ledger before its own day.
+- **The ledger's days.** It runs from the first ride's day through today in UTC, or through the last ride's day if that's later, and skips none. Each ride that's fetched adds its stress once, on its own day, in whatever order they come.
+- **The loads.** `chronic_load` is the 42-day load and `acute_load` the 7-day one, each to the nearest hundredth of the load that's carried. That stays within 0.000042 of the exact one, however long the ledger is. A day with no rides has no stress, and lowers both carried loads until they're zero.
+- **The handlers.** The ledger and the list of rides are worked out in this way from the rows that were fetched, and so is an upload's reply. The export hands each line of that ledger to the CSV writer once, in order.
 
-The rest is tested, on the real server and Postgres: who may see and change what, invitations and password resets, repeated and simultaneous uploads, crashes during an upload, and the largest ride and history. That a ride isn't stored twice for a day is checked by the database on every write. Overflow is checked as the program runs.
+The proofs stop at the form, the SQL and the reply's text. So these are only tested, on the real server and Postgres:
+- That the form's day and file are the ones that are used, that each statement saves and fetches the right rows, and how the numbers are written as JSON and CSV. The server is compared with a plain model of two riders, and is sent generated requests.
+- Who may see and change what. Every route is also run with and without a rider's rides, thresholds and account, and another rider and a stranger have to be sent the same bytes, refusals included. That leaves out how long a reply takes, and logging in with the rider's real password.
+- Invitations and password resets, repeated and simultaneous uploads, crashes during an upload, and the largest ride and history. Mail is only tested with a fake relay and the log.
+
+These are checked as the program runs:
+- On every write, the database checks that a ride isn't stored twice for a day, that it has normalized power exactly when it lasts 30 seconds or more, and that a rider has at most one threshold change for a day.
+- An overflow fails the request.
