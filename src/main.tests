@@ -93,5 +93,5 @@ test "each route keeps riders apart" {
 
 test "no sequence of requests panics or gets a 500" (seed: request_search.Seed) {
   set_time_limit(5m)
-  request_search.run(with_server, seed, set_up_rider)
+  request_search.run(with_server, seed, set_up_rider, requests: 60)  // for each of 128 seeds
 }
