@@ -2,61 +2,14 @@
 """Runs the built server, and sends it the largest ride and the longest history that it allows."""
 import datetime
 import json
-import os
 import random
-import re
-import subprocess
-import time
-import urllib.error
-import urllib.request
 from concurrent.futures import ThreadPoolExecutor
 
-COACH = {"email": "coach@example.com", "password": "a whistle and a stopwatch"}
+from team import FIRST_DAY, call, expect, join, run_sql, server, upload
+
 ANN = {"email": "ann@example.com", "password": "ann rides up hills"}
 BO = {"email": "bo@example.com", "password": "bo rides up hills"}
 MAX_SECONDS, MAX_RIDES, MAX_CHANGES = 172_800, 20_000, 1_000
-FIRST_DAY = datetime.date(1980, 1, 1)
-
-
-def call(method, path, token=None, body=None, content_type="application/json"):
-    headers = {"content-type": content_type}
-    if token:
-        headers["authorization"] = f"Bearer {token}"
-    data = json.dumps(body).encode() if isinstance(body, dict) else body
-    request = urllib.request.Request(os.environ["URL"] + path, data, headers, method=method)
-    try:
-        with urllib.request.urlopen(request, timeout=60) as reply:
-            return reply.status, reply.read().decode("utf-8-sig")
-    except urllib.error.HTTPError as refusal:
-        return refusal.code, refusal.read().decode()
-
-
-def expect(status, reply):
-    assert reply[0] == status, (reply[0], reply[1][:300])
-    return reply[1]
-
-
-def upload(token, text, day=FIRST_DAY):
-    form = (
-        f'--edge\r\nContent-Disposition: form-data; name="day"\r\n\r\n{day}\r\n'
-        '--edge\r\nContent-Disposition: form-data; name="file"; filename="ride.csv"\r\n\r\n'
-        f"{text}\r\n--edge--\r\n"
-    )
-    return call("POST", "/rides", token, form.encode(), "multipart/form-data; boundary=edge")
-
-
-def wait_for_log(pattern):
-    for _ in range(600):
-        with open("server.log") as log:
-            if found := re.search(pattern, log.read()):
-                return found
-        time.sleep(0.1)
-    raise AssertionError(f"the log never had {pattern}")
-
-
-def run_sql(statement):
-    command = ["psql", os.environ["DATABASE_URL"], "-q", "-v", "ON_ERROR_STOP=1", "-c", statement]
-    subprocess.run(command, check=True)
 
 
 def check_longest_ride(ann):
@@ -80,15 +33,6 @@ def check_longest_ride(ann):
 def check_hostile_files(ann):
     for text in ["," * 19_000_000, "second,watts\n" + "," * 19_000_000, "\n" * 19_000_000]:
         expect(400, upload(ann, text))
-
-
-def join(coach, rider):
-    with open("server.log") as log:
-        mailed = len(re.findall("Code: ", log.read()))
-    expect(201, call("POST", "/riders", coach, {"email": rider["email"], "starting_threshold": 250}))
-    code = wait_for_log(rf"(?s)(?:.*?Code: ){{{mailed + 1}}}([\w-]+)")[1]
-    expect(204, call("POST", "/reset", body={"code": code, "password": rider["password"]}))
-    return json.loads(expect(200, call("POST", "/login", body=rider)))
 
 
 def check_quotas_are_apart(coach):
@@ -128,31 +72,8 @@ def check_longest_history(coach, ann, rider):
     expect(204, call("DELETE", f"/riders/{rider}", coach))
 
 
-def main():
-    wait_for_log("listening")
-    coach = json.loads(expect(200, call("POST", "/login", body=COACH)))["token"]
+with server() as coach:
     ann = join(coach, ANN)
-
     check_longest_ride(ann["token"])
     check_hostile_files(ann["token"])
     check_longest_history(coach, ann["token"], ann["id"])
-
-
-settings = {
-    "COACH_EMAIL": COACH["email"],
-    "COACH_PASSWORD": COACH["password"],
-    "MAIL_FROM": "ledger@example.com",
-    "SMTP": "log",
-}
-
-with open("server.log", "w") as log:
-    server = subprocess.Popen([os.environ["PROGRAM"]], env=os.environ | settings, stdout=log, stderr=log)
-try:
-    main()
-except BaseException:
-    with open("server.log") as log:
-        print(log.read()[-3000:])
-    raise
-finally:
-    server.terminate()
-    server.wait()

@@ -1,0 +1,85 @@
+"""Helpers for the scripts, which run the built server on an empty database."""
+import contextlib
+import datetime
+import json
+import os
+import re
+import subprocess
+import time
+import urllib.error
+import urllib.request
+
+COACH = {"email": "coach@example.com", "password": "a whistle and a stopwatch"}
+FIRST_DAY = datetime.date(1980, 1, 1)
+
+
+def call(method, path, token=None, body=None, content_type="application/json"):
+    headers = {"content-type": content_type}
+    if token:
+        headers["authorization"] = f"Bearer {token}"
+    data = json.dumps(body).encode() if isinstance(body, dict) else body
+    request = urllib.request.Request(os.environ["URL"] + path, data, headers, method=method)
+    try:
+        with urllib.request.urlopen(request, timeout=60) as reply:
+            return reply.status, reply.read().decode("utf-8-sig")
+    except urllib.error.HTTPError as refusal:
+        return refusal.code, refusal.read().decode()
+
+
+def expect(status, reply):
+    assert reply[0] == status, (reply[0], reply[1][:300])
+    return reply[1]
+
+
+def upload(token, text, day=FIRST_DAY):
+    form = (
+        f'--edge\r\nContent-Disposition: form-data; name="day"\r\n\r\n{day}\r\n'
+        '--edge\r\nContent-Disposition: form-data; name="file"; filename="ride.csv"\r\n\r\n'
+        f"{text}\r\n--edge--\r\n"
+    )
+    return call("POST", "/rides", token, form.encode(), "multipart/form-data; boundary=edge")
+
+
+def wait_for_log(pattern):
+    for _ in range(600):
+        with open("server.log") as log:
+            if found := re.search(pattern, log.read()):
+                return found
+        time.sleep(0.1)
+    raise AssertionError(f"the log never had {pattern}")
+
+
+def run_sql(statement):
+    command = ["psql", os.environ["DATABASE_URL"], "-qAt", "-v", "ON_ERROR_STOP=1", "-c", statement]
+    return subprocess.check_output(command, text=True).strip()
+
+
+def join(coach, rider):
+    expect(201, call("POST", "/riders", coach, {"email": rider["email"], "starting_threshold": 250}))
+    code = wait_for_log(rf'(?s)to "{re.escape(rider["email"])}".*?Code: ([\w-]+)"')[1]
+    expect(204, call("POST", "/reset", body={"code": code, "password": rider["password"]}))
+    return json.loads(expect(200, call("POST", "/login", body=rider)))
+
+
+@contextlib.contextmanager
+def server():
+    """Runs the server, and yields the coach's token."""
+    settings = {
+        "COACH_EMAIL": COACH["email"],
+        "COACH_PASSWORD": COACH["password"],
+        "MAIL_FROM": "ledger@example.com",
+        "SMTP": "log",
+    }
+
+    with open("server.log", "w") as log:
+        process = subprocess.Popen([os.environ["PROGRAM"]], env=os.environ | settings, stdout=log, stderr=log)
+    try:
+        wait_for_log("listening")
+        yield json.loads(expect(200, call("POST", "/login", body=COACH)))["token"]
+    except BaseException:
+        with open("server.log") as log:
+            print(log.read()[-3000:])
+        raise
+    finally:
+        process.terminate()
+        process.wait()
