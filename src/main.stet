@@ -5,11 +5,12 @@ import settings
 import smtp
 import system
 import server/config
-import server/db { Db }
+import server/db { Db, Tx }
 import server/http
 import server/mail
 import server/members
 import server/members_sql
+import server/password_reset
 import server/session
 import server/session_sql
 import ./access { Role }
@@ -74,4 +75,18 @@ fn main() {
       }
     })
   }
+}
+
+// ## The order of locks
+// The library locks a caller's account before their handler locks any row. So a change to someone
+// else's account has to come before any write too, or it could deadlock with a request of theirs.
+claim before members.remove_account(_, _, _, _) inside riders.remove_rider { has_written_nothing() }
+claim before password_reset.invite(_, _, _, _) inside riders.add_rider { has_written_nothing() }
+
+spec fn has_written_nothing() -> Bool {
+  Tx.execute never called
+    and Tx.execute_one never called
+    and Tx.execute_all never called
+    and Tx.execute_and_count never called
+    and Tx.must_change never called
 }
