@@ -1,4 +1,5 @@
 // The coach's roster of riders.
+import error
 import json { Json }
 import server/db { Tx }
 import server/http { Created, Staff }
@@ -42,8 +43,15 @@ fn add_rider(coach: Staff<Text>, edit tx: Tx, new: NewRider) -> Created<Rider> {
   Created(Rider.of(member))
 }
 
-// All of their training goes with the account.
+// Their row and all of their training go with the account.
 fn remove_rider(coach: Staff<Text>, edit tx: Tx, rider: Str) {
-  tx.must_change("delete from {access.riders_for_coach(coach)} where id = {rider}")
+  check_exists(coach, edit tx, rider)
   members.remove_account(edit tx, rider, members.as_staff(coach), accounts)
+}
+
+// Fails with 404 unless `rider` is a rider's id.
+pub fn check_exists(coach: Staff<Text>, edit tx: Tx, rider: Str) {
+  _ = error.found(
+    tx.one<Text>("select id from {access.riders_for_coach(coach)} where id = {rider}")
+  )
 }

@@ -64,3 +64,11 @@ test "a rider who's removed is shut out" {
     expect log_in(email_of("ann"), password_of("ann")).status() == 401
   })
 }
+
+test "a coach's id isn't a rider's, so they can't be removed as one" {
+  with_server(() => {
+    id = log_in(team.coach_email, team.coach_password).text_at("id")
+    expect coach().delete("/riders/{id}").status() == 404
+    expect coach().get("/riders").status() == 200
+  })
+}

@@ -8,6 +8,7 @@ import server/row
 import server/verbs { Verbs }
 import ./access
 import ./calendar
+import ./riders
 import ./scoring { Threshold, ThresholdChange, Thresholds }
 
 // For each rider. Every ride is scored against all of them.
@@ -36,9 +37,7 @@ pub fn of_rider(viewer: MaybeStaff<Text>, edit tx: Tx, rider: Str) -> Thresholds
 data NewThreshold is Json { watts: Threshold }
 
 fn set_change(coach: Staff<Text>, edit tx: Tx, rider: Str, day: Date, new: NewThreshold) {
-  _ = error.found(
-    tx.one<Text>("select id from {access.riders_for_coach(coach)} where id = {rider}")
-  )
+  riders.check_exists(coach, edit tx, rider)
   calendar.check_day(day, Clock.now())
 
   changes = access.changes_for_coach(coach)
