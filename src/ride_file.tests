@@ -69,3 +69,13 @@ test "any rows are read or refused, without a panic" (rows: List<u8>) {
   ride = read(concat(["second,watts\n0,", rows])) catch _ { return }
   expect not ride.samples.is_empty()
 }
+
+test "a byte that isn't UTF-8 is refused with its own line" {
+  latin_1 = concat(["second,watts,note\n0,100,\n1,100,caf", [0xe9], "\n2,100,\n"])
+  expect read(latin_1) fails BadFile { line: 3, problem: :not_csv }
+}
+
+test "a header that follows blank lines is refused with its own line" {
+  expect read("\n\ntime,watts\n0,100") fails BadFile { line: 3, problem: :missing_column }
+  expect read("\n\nsecond,watts\n") fails BadFile { line: 3, problem: :no_samples }
+}
