@@ -79,3 +79,62 @@ test "a header that follows blank lines is refused with its own line" {
   expect read("\n\ntime,watts\n0,100") fails BadFile { line: 3, problem: :missing_column }
   expect read("\n\nsecond,watts\n") fails BadFile { line: 3, problem: :no_samples }
 }
+
+// What comes before a damaged row. Some of it takes a line and isn't a row, or takes two lines.
+type Filler = row | blank_line | row_on_two_lines
+
+// A ? stands for a byte that isn't UTF-8.
+fn damaged_row(second: Int) -> (List<u8>, Problem) {
+  (row, problem) = each(
+    ("{second},100", Problem.not_csv),
+    ("{second},100,,", Problem.not_csv),
+    ("{second},100,\"", Problem.not_csv),
+    ("{second},100,caf?", Problem.not_csv),
+    ("?{second},100,", Problem.not_csv),
+    ("{second}.5,100,", Problem.bad_second),
+    ("{second},5001,", Problem.bad_watts),
+    ("0,100,", Problem.out_of_order),
+    ("172800,100,", Problem.too_long),
+  )
+  (row.bytes.replace("?", [0xe9]), problem)
+}
+
+type BlankLines = Int where 0 <= it <= 3
+
+fn line_end(has_cr: Bool) -> Str {
+  if has_cr { "\r\n" } else { "\n" }
+}
+
+test "any damaged row is refused with its own line" (
+  blank_lines: BlankLines,
+  fillers: List<Filler>,
+  has_cr: Bool,
+) {
+  var lines = List<Text>.filled(blank_lines, "") + ["second,watts,note", "0,100,café"]
+  for filler in fillers {
+    match filler {
+      :row => lines.push("{lines.size},100,")
+      :blank_line => lines.push("")
+      :row_on_two_lines => lines.append(["{lines.size},100,\"up", "hill\""])
+    }
+  }
+
+  (row, problem) = damaged_row(lines.size)
+  end = line_end(has_cr)
+  file = concat([lines.join(end), end, row, each("", "{end}172799,100,{end}")])
+  expect read(file) fails BadFile { line: lines.size + 1, problem }
+}
+
+test "any damaged header is refused with its own line" (blank_lines: BlankLines, has_cr: Bool) {
+  (header, problem) = each(
+    ("second", Problem.missing_column),
+    ("watts", Problem.missing_column),
+    ("second,watts,lap,lap", Problem.not_csv),
+    ("second,watts,?C", Problem.not_csv),
+    ("second,watts", Problem.no_samples),
+  )
+  end = line_end(has_cr)
+  start = each("", "\u{feff}") + end.repeat(blank_lines)
+  file = concat([start, header.bytes.replace("?", [0xb0]), end.repeat(each(0..3))])
+  expect read(file) fails BadFile { line: blank_lines + 1, problem }
+}
