@@ -25,8 +25,13 @@ pub fn read(bytes: [u8]) -> Stream {
   // The samples are those of all of the file's rows, with zero at every other second.
   claim if succeeds { result.is_made_of(readings_in(bytes)) }
 
-  text = bytes.utf8() else fail BadFile { line: 1, problem: :not_csv }
+  text = bytes.utf8() else fail BadFile { line: line_of_bad_byte(bytes), problem: :not_csv }
   read_rows(text) catch csv.ParseError(e) { fail BadFile { line: e.line, problem: :not_csv } }
+}
+
+fn line_of_bad_byte(bytes: [u8]) -> Int {
+  at = bytes.find_invalid_utf8() else panic("these bytes aren't UTF-8")
+  1 + bytes[..at].count(byte => byte == '\n')
 }
 
 fn read_rows(text: Str) -> Stream {
@@ -34,8 +39,8 @@ fn read_rows(text: Str) -> Stream {
   claim if succeeds { is_ride_file(text) and result.is_made_of(readings_in(text)) }
 
   var rows = csv.named_reader(text, ',', max_columns), ride = Stream.new()
-  second_column = find_column(rows.names, "second")
-  watts_column = find_column(rows.names, "watts")
+  second_column = find_column(rows.names, "second", rows.line)
+  watts_column = find_column(rows.names, "watts", rows.line)
 
   spec cells = table_in(text)
   spec readings = readings_in(text)
@@ -63,13 +68,13 @@ fn read_rows(text: Str) -> Stream {
     }
   }
 
-  if ride.samples.is_empty() { fail BadFile { line: 1, problem: :no_samples } }
+  if ride.samples.is_empty() { fail BadFile { line: rows.line, problem: :no_samples } }
   ride
 }
 
-fn find_column(names: [Text], wanted: Str) -> Int {
+fn find_column(names: [Text], wanted: Str, line: Int) -> Int {
   names.find_where(name => name.trim().equals_no_case_ascii(wanted))
-    else fail BadFile { line: 1, problem: :missing_column }
+    else fail BadFile { line, problem: :missing_column }
 }
 
 fn parse_second(cell: Str, line: Int) -> Second {
