@@ -1,4 +1,4 @@
-import server/scenarios { anonymous, checkpoint, day, kill, start, wait }
+import server/scenarios { Reply, anonymous, checkpoint, day, kill, start, wait }
 import ./team {
   choose_password, coach, email_of, invite, join, log_in, mailed_code, password_of, with_server,
 }
@@ -41,6 +41,24 @@ test "a rider needs an unused address and a possible threshold" {
     expect invite("not an address").status() == 400
     expect invite("bo", 19).status() == 400 and invite("bo", 1_001).status() == 400
     expect coach().get("/riders").int_at("items.size") == 1
+  })
+}
+
+fn add_address(email: Str) -> Reply {
+  coach().post("/riders", json.object().put("email", email).put("starting_threshold", 250).finish())
+}
+
+test "a rider is only added if a code can be mailed to their address" {
+  with_server(() => {
+    for email in ["ann@-example.com", "ann@example-.com", "an%n@example.com", "an!n@example.com"] {
+      expect add_address(email).status() == 400
+    }
+
+    expect coach().get("/riders").int_at("items.size") == 0
+    for email in ["o'brien+bike@example.com", "a..b@example.com", "ann@müller.example"] {
+      code = mailed_code(() => { expect add_address(email).status() == 201 })
+      expect choose_password(code, password_of("ann")).status() == 204
+    }
   })
 }
 
