@@ -1,6 +1,7 @@
 // The coach's roster of riders.
 import error
 import json { Json }
+import smtp
 import server/db { Tx }
 import server/http { Created, Staff }
 import server/members
@@ -34,6 +35,11 @@ data NewRider is Json { email: Text, starting_threshold: Threshold }
 // The rider is mailed a code, so the coach never knows their password. Adding someone again before
 // they've joined sends a new code.
 fn add_rider(coach: Staff<Text>, edit tx: Tx, new: NewRider) -> Created<Rider> {
+  // `invite` accepts some addresses that its mail can't be sent to.
+  if smtp.Address.parse_international(new.email) is none {
+    fail error.bad_request("email has to be an address that can be mailed", code: "bad_name")
+  }
+
   member = password_reset.invite(edit tx, new.email, members.as_staff(coach), accounts)
   tx.execute("""
     insert into {access.riders_for_coach(coach)} (id, starting_threshold)
