@@ -41,6 +41,9 @@ fn read_upload(
   request: http.Request,
   form: multipart.Form,
 ) -> Upload {
+  // The ride goes on to be saved just as it was worked out.
+  claim if succeeds { analyze returned result }
+
   day_field = form.fields.get("day") else ""
   day = error.check_field("day", Date.parse(day_field), "has to be a date, such as 2027-03-01")
   calendar.check_day(day, Clock.now())
