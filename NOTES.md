@@ -2,8 +2,11 @@
 
 ## Open questions
 - **Which decay does the coach expect?** The spec gives 42 and 7 days, and no formula. Each day a load moves 1/42 or 1/7 of the way to that day's stress, which is the usual training-software rule. Some tools use 1 − e^(−1/42) and 1 − e^(−1/7), and their acute load reacts about 7% more slowly.
-- **What do the team's power meters write?** The spec names no format. A ride file is CSV with the columns `second` and `watts`, so a FIT or TCX file has to be converted first.
+- **What do the team's power meters write?** The spec names no format. A ride file is CSV with the columns `second` and `watts`, so a FIT or TCX file has to be converted first. It has to be UTF-8 with LF or CR LF line endings, so a spreadsheet's Latin-1 `°C` is refused even in a column that's ignored.
 - **Should a long stop count?** A file can't tell a café stop from a dropout, so both count as zero watts and add to the duration.
+- **How does a coach leave?** A coach can be added but never removed, so one who has left still sees and can delete every rider's training. Changing `COACH_PASSWORD` doesn't change their password. Coaches could be let remove each other, or a setting could list them all.
+- **Should a rider's training outlast their account?** Removing a rider deletes it for good, and an address can't be changed. So a junior who loses both their password and their mailbox can only be added afresh, with no history. Letting the coach change an address would also let the coach log in as that rider.
+- **When are two uploads the same ride?** When they have the same samples and `day`. So a file that's sent again under another day, or trimmed by a second, counts twice, and a second indoor session with exactly the same samples on one day is refused. If the meters write clock times in `second`, rides that overlap could be refused instead.
 
 ## Rules that must always hold
 1. Every second of my ride counts once: a dropout is zero watts, and the sample count is the duration.
@@ -28,5 +31,7 @@
 - Neither the file nor its samples are kept, only the ride's duration, its normalized power and a hash.
 - A ride lasts at most 48 hours, an upload is at most 20 MB, and a threshold is 20 to 1,000 W. A rider can have 20,000 rides and 1,000 threshold changes, and one more gets 409.
 - Every coach sees every rider. A coach has no rides, and can't upload or delete one. Another rider's data gets 404, as if it didn't exist.
+- An address that mail can't be sent to, such as `ann@example-.com`, gets 400 `bad_name`. The coach isn't told if the relay later refuses a mail.
 - Adding a rider again before they've joined mails a new code, ends the old one and replaces the starting threshold. Once they've joined, it gets 409.
-- `/forgot` answers 202 for any address, and sends nothing while an unused code is under ten minutes old. A password needs 8 characters and can't be a well-known one, and a session lasts 30 days.
+- `/forgot` answers 202 for any address, and sends nothing while an unused code is under ten minutes old. After that anyone's request mails a new code, which ends the old one. A rider who hasn't joined gets another week's invitation, or nothing if theirs has expired. Past 60 requests an hour, a client's IP address gets 429.
+- A password needs 8 characters and can't be a well-known one, and a session lasts 30 days.

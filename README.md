@@ -12,9 +12,10 @@ Build it with `stet build`, which writes tmp/main. It needs Postgres 14 or later
 |-|-|
 | `DATABASE_URL` | The Postgres database, for running the program without `with-database` |
 | `COACH_EMAIL`, `COACH_PASSWORD` | A coach to add at startup. Start with another address to add another coach |
-| `SMTP`, `MAIL_FROM` | The mail relay's HOST:PORT, and the sender's address |
+| `SMTP`, `MAIL_FROM` | The mail relay's HOST:PORT, and the sender's address. The relay has to offer TLS |
 | `SMTP_LOGIN` | user:password@HOST, if the relay needs a login |
 | `HOST`, `PORT`, `HOSTS` | Where it listens (127.0.0.1:8080 by default), and the names that it answers to |
+| `STET_BEHIND_PROXY` | `https` behind a proxy that handles TLS. Without it, all callers share the proxy's limits on `/forgot` and `/login` |
 
 In another shell, the coach adds a rider:
 
@@ -67,8 +68,9 @@ These are proved for every input on which the code returns:
 
 The proofs stop at the form, the SQL and the reply's text. So these are only tested, on the real server and Postgres:
 - That the form's day and file are the ones that are used, that each statement saves and fetches the right rows, and how the numbers are written as JSON and CSV. The server is compared with a plain model of two riders, and is sent generated requests.
+- Which line and reason a refused file is given.
 - Who may see and change what. Every route is also run with and without a rider's rides, thresholds and account, and another rider and a stranger have to be sent the same bytes, refusals included. That leaves out how long a reply takes, and logging in with the rider's real password.
-- Invitations and password resets, repeated and simultaneous uploads, crashes during an upload, and the largest ride and history. Mail is only tested with a fake relay and the log.
+- Invitations and password resets, repeated and simultaneous uploads, crashes and removals during an upload, and the largest ride and history. Mail is only tested with a fake relay and the log.
 
 These are checked as the program runs:
 - On every write, the database checks that a ride isn't stored twice for a day, that it has normalized power exactly when it lasts 30 seconds or more, and that a rider has at most one threshold change for a day.
