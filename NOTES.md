@@ -1,12 +1,7 @@
 # Notes
 
 ## Open questions
-- **Which decay does the coach expect?** The spec gives 42 and 7 days, and no formula. Each day a load moves 1/42 or 1/7 of the way to that day's stress, which is the usual training-software rule. Some tools use 1 − e^(−1/42) and 1 − e^(−1/7), and their acute load reacts about 7% more slowly.
-- **What do the team's power meters write?** The spec names no format. A ride file is CSV with the columns `second` and `watts`, so a FIT or TCX file has to be converted first. It has to be UTF-8 with LF or CR LF line endings, so a spreadsheet's Latin-1 `°C` is refused even in a column that's ignored.
-- **Should a long stop count?** A file can't tell a café stop from a dropout, so both count as zero watts and add to the duration.
-- **How does a coach leave?** A coach can be added but never removed, so one who has left still sees and can delete every rider's training. Changing `COACH_PASSWORD` doesn't change their password. Coaches could be let remove each other, or a setting could list them all.
-- **Should a rider's training outlast their account?** Removing a rider deletes it for good, and an address can't be changed. So a junior who loses both their password and their mailbox can only be added afresh, with no history. Letting the coach change an address would also let the coach log in as that rider.
-- **When are two uploads the same ride?** When they have the same samples and `day`. So a file that's sent again under another day, or trimmed by a second, counts twice, and a second indoor session with exactly the same samples on one day is refused. If the meters write clock times in `second`, rides that overlap could be refused instead.
+None.
 
 ## Rules that must always hold
 1. Every second of my ride counts once: a dropout is zero watts, and the sample count is the duration.
@@ -16,6 +11,9 @@
 5. A day with no rides decays both of my loads and adds nothing.
 6. Only I and the coaches see my training. No reply to anyone else depends on it, even a refusal.
 7. Only someone who can read my mail can choose my password, and a code works once.
+8. Once a coach's removal has been answered, nothing that they ask afterward shows or changes anyone's training.
+9. The team always keeps at least one coach.
+10. Removing a coach changes no other account, and no rider's training.
 
 ## Other rules
 - A ride runs from its file's first row through its last, so `second` may start anywhere. A dropout at either end only counts if the file has a row for it.
@@ -25,12 +23,14 @@
 - Both loads start at zero before the first ride. They're carried in millionths, rounded down, and a day's row has them as of that day's end.
 - A ride belongs wholly to the `day` that's sent with it. A ride's or a threshold's day can be from 1980 through tomorrow in UTC, since a rider may be ahead of it. The ledger's today is UTC's, and it runs on to a ride that's dated tomorrow.
 - Setting, correcting or deleting a threshold scores the rides that it covers again, including those already uploaded.
-- The same samples for the same rider and day get 409 `duplicate_ride`. Under another day they're another ride, so delete a ride that was misdated. The `idempotency-key` header is ignored.
+- The `idempotency-key` header is ignored.
 - A file with a bad row is refused whole, with 400 `bad_ride_file` and its line. That includes a repeated second and a reading over 5,000 W.
 - A header may have up to 1,000 columns, and can't have the same name twice. Case and surrounding spaces don't matter in `second` and `watts`, and the first column that matches is used.
 - Neither the file nor its samples are kept, only the ride's duration, its normalized power and a hash.
 - A ride lasts at most 48 hours, an upload is at most 20 MB, and a threshold is 20 to 1,000 W. A rider can have 20,000 rides and 1,000 threshold changes, and one more gets 409.
 - Every coach sees every rider. A coach has no rides, and can't upload or delete one. Another rider's data gets 404, as if it didn't exist.
+- A coach who tries to remove themselves gets 409 `own_account`, and an id that isn't a coach's gets 404. If two coaches remove each other at once, one gets 204 and stays, and the other gets 401.
+- A removed coach's sessions and mailed codes stop working, and `/login` and `/forgot` treat their address as one that was never on the team. An invitation that they sent still works.
 - An address that mail can't be sent to, such as `ann@example-.com`, gets 400 `bad_name`. The coach isn't told if the relay later refuses a mail.
 - Adding a rider again before they've joined mails a new code, ends the old one and replaces the starting threshold. Once they've joined, it gets 409.
 - `/forgot` answers 202 for any address, and sends nothing while an unused code is under ten minutes old. After that anyone's request mails a new code, which ends the old one. A rider who hasn't joined gets another week's invitation, or nothing if theirs has expired. Past 60 requests an hour, a client's IP address gets 429.

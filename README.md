@@ -16,6 +16,9 @@ Build it with `stet build`, which writes tmp/main. It needs Postgres 14 or later
 | `SMTP_LOGIN` | user:password@HOST, if the relay needs a login |
 | `HOST`, `PORT`, `HOSTS` | Where it listens (127.0.0.1:8080 by default), and the names that it answers to |
 | `STET_BEHIND_PROXY` | `https` behind a proxy that handles TLS. Without it, all callers share the proxy's limits on `/forgot` and `/login` |
+| `STET_MEMORY` | The most memory that it may use, such as `1G`. Without it, that's the container's limit or the whole machine's memory |
+
+Many large files at once take a lot of memory: 100 uploads of 20 MB took 3.4 GB. So set `STET_MEMORY` on a machine that runs anything else. Uploads then wait their turn.
 
 In another shell, the coach adds a rider:
 
@@ -55,7 +58,15 @@ Bodies are JSON, apart from the upload. Send a login's `token` as a bearer token
 
 A ride file is CSV with a header. It has the columns `second` and `watts`, both whole numbers, and any others are ignored. Seconds have to rise. A skipped second or an empty `watts` is a dropout.
 
-Intensity is normalized power ÷ threshold, and stress is hours × intensity² × 100. Each day, chronic load moves 1/42 of the way to that day's stress, and acute load 1/7. NOTES.md has the finer rules and the limits.
+Intensity is normalized power ÷ threshold, and stress is hours × intensity² × 100. Each day, chronic load moves 1/42 of the way to that day's stress, and acute load 1/7. Some tools use 1 − e^(−1/42) and 1 − e^(−1/7), so their loads differ a little.
+
+## Limits
+- A ride file has to be CSV in UTF-8, with LF or CR LF line endings. So convert a FIT or TCX file first. A spreadsheet's Latin-1 `°C` is refused even in a column that's ignored.
+- A gap in a file is a dropout, however long it is. So a café stop counts as zero watts, and adds to the duration.
+- Two uploads are the same ride when they have the same rider, samples and `day`. The second gets 409 `duplicate_ride`, even if it's really another session. The same file under another day counts again, so delete a ride that was misdated.
+- Removing a rider deletes their training for good, and an address can't be changed. So a rider who loses both their password and their mailbox can only be added afresh, with no history.
+
+NOTES.md has the finer rules, and the limits on sizes.
 
 ## What's proved, and what's tested
 These are proved for every input on which the code returns:
