@@ -44,6 +44,7 @@ Bodies are JSON, apart from the upload. Send a login's `token` as a bearer token
 | `POST /logout` | Anyone logged in | Ends the session |
 | `POST /forgot` | Anyone | Takes `email`, and mails a code that lasts an hour |
 | `POST /reset` | Anyone | Takes a mailed `code` and a new `password`, and ends the account's sessions |
+| `GET /coaches` | Coach | Lists each coach's `id` and `email`, in the order that they were added |
 | `POST /riders` | Coach | Takes `email` and `starting_threshold`, and mails a code that lasts a week |
 | `GET /riders` | Coach | Lists the riders |
 | `DELETE /riders/:id` | Coach | Removes a rider, and all of their training |

@@ -15,6 +15,7 @@ import server/session
 import server/session_sql
 import ./access { Role }
 import ./accounts
+import ./coaches
 import ./database
 import ./reports
 import ./riders
@@ -24,6 +25,7 @@ import ./thresholds
 fn add_routes(edit router: http.Router<Text>, mail_sender: Str) {
   router.ignore_idempotency_keys()  // Each write is safe to repeat without one.
   accounts.add_routes(edit router)
+  coaches.add_routes(edit router)
   riders.add_routes(edit router)
   thresholds.add_routes(edit router)
   rides.add_routes(edit router)

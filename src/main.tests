@@ -76,6 +76,7 @@ fn set_up_rider(name: Str) -> Customer {
     people: [rider.client],
     staff: [coach()],
     staff_only: [
+      "/coaches",
       "/riders",
       "/riders/:rider",
       "/riders/:rider/starting-threshold",

@@ -5,7 +5,7 @@ import multipart
 import server/db { Schema }
 import server/scenarios {
   Reply, TestClient, anonymous, as_user, becomes_true, checkpoint, last_as_reply,
-  mail_relay_address,
+  mail_relay_address, start,
 }
 import server/test_db
 import ./database
@@ -34,6 +34,23 @@ pub fn coach() -> TestClient {
 
 pub fn email_of(name: Str) -> Text { "{name}@example.com" }
 pub fn password_of(name: Str) -> Text { "{name} rides up hills" }
+
+pub data Coach { client: TestClient, id: Text }
+
+// Logs in the coach that the server was first started with.
+pub fn first_coach() -> Coach {
+  login = log_in(coach_email, coach_password)
+  Coach { client: as_user("coach").with_login(login), id: login.text_at("id") }
+}
+
+pub fn restart_with_coach(email: Str) { start(["COACH_EMAIL={email}"]) }
+
+// Every coach has the same password.
+pub fn add_coach(name: Str) -> Coach {
+  restart_with_coach(email_of(name))
+  login = log_in(email_of(name), coach_password)
+  Coach { client: as_user(name).with_login(login), id: login.text_at("id") }
+}
 
 pub fn invite(name: Str, threshold: Int = 250) -> Reply {
   rider = json.object().put("email", email_of(name)).put("starting_threshold", threshold)
