@@ -45,6 +45,7 @@ Bodies are JSON, apart from the upload. Send a login's `token` as a bearer token
 | `POST /forgot` | Anyone | Takes `email`, and mails a code that lasts an hour |
 | `POST /reset` | Anyone | Takes a mailed `code` and a new `password`, and ends the account's sessions |
 | `GET /coaches` | Coach | Lists each coach's `id` and `email`, in the order that they were added |
+| `DELETE /coaches/:id` | Coach | Removes another coach, and ends their sessions and codes. Riders and their training stay |
 | `POST /riders` | Coach | Takes `email` and `starting_threshold`, and mails a code that lasts a week |
 | `GET /riders` | Coach | Lists the riders |
 | `DELETE /riders/:id` | Coach | Removes a rider, and all of their training |
@@ -66,6 +67,7 @@ Intensity is normalized power ÷ threshold, and stress is hours × intensity² �
 - A gap in a file is a dropout, however long it is. So a café stop counts as zero watts, and adds to the duration.
 - Two uploads are the same ride when they have the same rider, samples and `day`. The second gets 409 `duplicate_ride`, even if it's really another session. The same file under another day counts again, so delete a ride that was misdated.
 - Removing a rider deletes their training for good, and an address can't be changed. So a rider who loses both their password and their mailbox can only be added afresh, with no history.
+- Any coach can remove any other, and it can't be undone. Starting the server with `COACH_EMAIL` set to a removed coach's address doesn't bring them back: it logs a warning and serves as usual. So a coach who returns needs another address. The old one can still be added as a rider.
 
 NOTES.md has the finer rules, and the limits on sizes.
 

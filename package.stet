@@ -9,5 +9,9 @@ limits src/main.stet
   only src/access may use server/tables
   nobody may use db.unchecked
 
+  // A coach may remove another, and nothing else may override the library's ranks.
+  only src/coaches may use members.allowed_by_app
+  nobody may use members.set_role
+
   // A password is only chosen with a code that was mailed to its account's own address.
   nobody may use members.set_password, members.set_name, members.add_account, other opt-outs

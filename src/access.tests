@@ -48,5 +48,8 @@ fn leave_in_secret(edit worlds: two_worlds.Worlds) {
 
   _ = log_in(email_of("ann"), "a guess at the password")
   _ = anonymous().post("/forgot", json.object().put("email", email_of("ann")).finish())
-  for outsider in outsiders { _ = outsider.delete("{ann.path}/thresholds/2027-02-28") }
+  for outsider in outsiders {
+    _ = outsider.delete("{ann.path}/thresholds/2027-02-28")
+    _ = outsider.delete(ann.path.replace("/riders/", "/coaches/"))
+  }
 }

@@ -1,14 +1,10 @@
 import tasks
-import server/scenarios { Reply, anonymous, checkpoint, wait }
-import ./team { coach, email_of, join, mailed_code, password_of, with_server }
+import server/scenarios { checkpoint, wait }
+import ./team { coach, email_of, forget_password, join, mailed_code, password_of, with_server }
 
 with scenarios
 
 const new_password: Str = "a new one for the season"
-
-fn forget_password(name: Str) -> Reply {
-  anonymous().post("/forgot", json.object().put("email", email_of(name)).finish())
-}
 
 test "a rider who has lost their password chooses another, which ends their sessions" {
   with_server(() => {

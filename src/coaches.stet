@@ -1,11 +1,18 @@
 // The team's coaches. Only the settings add one, as the server starts.
+import error
 import json { Json }
+import server/db { Tx }
 import server/http { Staff }
+import server/members { Member }
 import server/members_sql
 import server/verbs { Verbs }
 import ./access
+import ./database { accounts }
 
-pub fn add_routes(edit router: http.Router<Text>) { router.read("GET /coaches", list_coaches) }
+pub fn add_routes(edit router: http.Router<Text>) {
+  router.read("GET /coaches", list_coaches)
+  router.change_after("DELETE /coaches/:id", find_coach, remove_coach)
+}
 
 data Coach is Json { id: Text, email: Text }
 data Coaches is Json { items: List<Coach> }
@@ -13,4 +20,21 @@ data Coaches is Json { items: List<Coach> }
 fn list_coaches(_: Staff<Text>) -> Coaches {
   coaches = members_sql.list().items.filter(member => access.role_of(member.role) == :coach)
   Coaches { items: coaches.map(member => Coach { id: member.id, email: member.name }) }
+}
+
+// An account can't be read inside a transaction. It's safe to do first, since no role ever changes.
+fn find_coach(_: Staff<Text>, take _key: http.CallKey, id: Str) -> Member {
+  member = error.found(members_sql.get(id))
+  if access.role_of(member.role) != :coach { fail error.not_found() }
+  member
+}
+
+// The caller's own account is checked again in this transaction, so they're a coach who stays.
+fn remove_coach(caller: Staff<Text>, edit tx: Tx, leaver: Member) {
+  if leaver.id == caller.id {
+    fail error.conflict("a coach can't remove themselves", code: "own_account")
+  }
+
+  // `as_staff` only covers members of a lower role.
+  members.remove_account(edit tx, leaver.id, members.allowed_by_app(), accounts)
 }

@@ -1,5 +1,12 @@
-import server/scenarios { anonymous }
-import ./team { Coach, add_coach, first_coach, invite, join, with_server }
+import server/scenarios {
+  Reply, anonymous, becomes_true, checkpoint, fill_in_path, served_routes, set_peer, wait,
+}
+import server/test_db
+import ./team {
+  Coach, Rider, add_coach, choose_password, coach_password, email_of, first_coach, forget_password,
+  invite, join, log_in, mailed_code, password_of, restart_with_coach, steady_file, upload,
+  with_server,
+}
 
 with scenarios
 
@@ -16,7 +23,7 @@ test "the list has every coach in the order that they were added, and no rider" 
 
     (sam, _, _) = (add_coach("sam"), join("ann"), invite("bo"))
     for name in ["al", "zoe", "kim"] { _ = add_coach(name) }
-    expect listed_by(sam) == ["coach", "sam", "al", "zoe", "kim"].map(name => team.email_of(name))
+    expect listed_by(sam) == ["coach", "sam", "al", "zoe", "kim"].map(name => email_of(name))
     expect pat.client.get("/coaches").text_at("items.1.id") == sam.id
   })
 }
@@ -25,5 +32,180 @@ test "only a coach sees the list" {
   with_server(() => {
     expect join("ann").client.get("/coaches").status() == 403
     expect anonymous().get("/coaches").status() == 401
+  })
+}
+
+fn Coach.remove(self, other: Coach) -> Reply { @client.delete("/coaches/{other.id}") }
+
+fn Coach.add_rider(self, name: Str) -> Reply {
+  rider = json.object().put("email", email_of(name)).put("starting_threshold", 200)
+  @client.post("/riders", rider.finish())
+}
+
+// Adds Ann, who rides for an hour at 200 W on the day that her threshold becomes 250 W.
+fn Coach.train_ann(self) -> Rider {
+  code = mailed_code(() => { expect @add_rider("ann").status() == 201 })
+  ann = team.accept_invitation("ann", code)
+  expect @client.put("{ann.path}/thresholds/2027-03-01", `{"watts":250}`).status() == 204
+  expect upload(ann.client, "2027-03-01", steady_file(3_600, 200)).status() == 201
+  ann
+}
+
+test "only a coach removes a coach, and only another coach is removed" {
+  with_server(() => {
+    (pat, sam, ann) = (first_coach(), add_coach("sam"), join("ann"))
+    (ann_id, bo_id) = (ann.path.trim_prefix("/riders/"), invite("bo").text_at("id"))
+    for id in [sam.id[..], ann_id, "unknown"] {
+      expect ann.client.delete("/coaches/{id}").status() == 403
+      expect anonymous().delete("/coaches/{id}").status() == 401
+    }
+
+    own = pat.remove(pat)
+    expect own.status() == 409 and own.text_at("code") == "own_account"
+    for id in [ann_id, bo_id[..], "unknown", pat.id.upper_ascii()[..]] {
+      expect pat.client.delete("/coaches/{id}").status() == 404
+    }
+
+    expect pat.client.delete("/riders/{sam.id}").status() == 404
+    for name in ["coach", "sam"] {
+      expect log_in(email_of(name), coach_password).status() == 200
+    }
+
+    expect log_in(email_of("ann"), password_of("ann")).status() == 200
+    expect pat.client.get("/riders").int_at("items.size") == 2
+  })
+}
+
+test "a later coach can remove the first, and then can't leave" {
+  with_server(() => {
+    (pat, sam) = (first_coach(), add_coach("sam"))
+    expect sam.remove(pat).status() == 204
+    expect sam.remove(pat).status() == 404 and pat.remove(sam).status() == 401
+    expect sam.remove(sam).status() == 409
+    expect listed_by(sam) == ["sam@example.com"]
+  })
+}
+
+const public_routes: List<Text> = ["/login", "/forgot", "/reset", "/healthz"]
+
+// This finds each route by itself, including any that's added later.
+test "each session of a removed coach gets 401 from every route that isn't public" {
+  with_server(() => {
+    (pat, sam) = (first_coach(), add_coach("sam"))
+    sessions = [sam.client, sam.client.with_login(log_in(email_of("sam"), coach_password))]
+    ann = sam.train_ann()
+    for session in sessions { expect session.get("{ann.path}/ledger").status() == 200 }
+
+    expect pat.remove(sam).status() == 204
+    values: List<Text> = [ann.path.trim_prefix("/riders/"), pat.id, "2027-03-01"]
+    routes = served_routes().filter(((_, pattern)) => not public_routes.has(pattern))
+    expect routes.size >= 15
+    for (method, pattern) in routes {
+      for path in fill_in_path(pattern, values) {
+        for session in sessions { expect session.call(method, path, "").status() == 401 }
+      }
+    }
+  })
+}
+
+test "a removed coach's password and code stop working, and they're mailed no other" {
+  with_server(() => {
+    (pat, sam) = (first_coach(), add_coach("sam"))
+    code = mailed_code(() => { _ = forget_password("sam") })
+    expect pat.remove(sam).status() == 204
+
+    login = log_in(email_of("sam"), coach_password)
+    expect login.status() == 401 and login.text_at("code") == "bad_password"
+    expect login.body == log_in(email_of("stranger"), coach_password).body
+    reset = choose_password(code, password_of("sam"))
+    expect reset.status() == 403 and reset.text_at("code") == "bad_code"
+
+    wait(11m)  // Until then, the unused code would have held back another mail anyway.
+    since = checkpoint()
+    expect forget_password("sam").status() == 202
+    wait(1m)
+    expect since.outgoing_calls("MAIL").is_empty()
+  })
+}
+
+// Every row that's kept about anyone but sam@example.com.
+fn rows_of_others() -> List<List<Text?>> {
+  test_db.rows("""
+    select member::text from st_member member where name <> 'sam@example.com'
+    union all select code::text from st_reset_code code
+    union all select rider::text from rider
+    union all select change::text from threshold_change change
+    union all select ride::text from ride
+    order by 1
+    """)
+}
+
+test "the riders that a removed coach added keep their accounts, training and invitations" {
+  with_server(() => {
+    (pat, sam, kim) = (first_coach(), add_coach("sam"), add_coach("kim"))
+    ann = sam.train_ann()
+    bo_code = mailed_code(() => { _ = sam.add_rider("bo") })
+
+    before = rows_of_others()
+    expect pat.remove(sam).status() == 204
+    expect rows_of_others() == before
+
+    for viewer in [pat.client, kim.client, ann.client] {
+      expect viewer.get("{ann.path}/ledger").json_at("days")
+        == `[{"day":"2027-03-01","stress":64.00,"chronic_load":1.52,"acute_load":9.14}]`
+    }
+
+    _ = team.accept_invitation("bo", bo_code)
+  })
+}
+
+test "mail that's waiting when a coach is removed still reaches their rider, and not them" {
+  with_server(() => {
+    (pat, sam) = (first_coach(), add_coach("sam"))
+    set_peer("smtp", :down)
+    expect sam.add_rider("bo").status() == 201 and forget_password("sam").status() == 202
+    wait(2s)
+    expect pat.remove(sam).status() == 204
+
+    since = checkpoint()
+    _ = team.accept_invitation("bo", mailed_code(() => set_peer("smtp", :ok)))
+    wait(1m)
+    expect since.outgoing_calls("MAIL sam@example.com").is_empty()
+  })
+}
+
+test "the settings don't bring a removed coach back, however their address is spelled" {
+  with_server(() => {
+    (pat, sam) = (first_coach(), add_coach("sam"))
+    expect pat.remove(sam).status() == 204
+    for email in ["sam@example.com", "Sam@EXAMPLE.com"] {
+      restart_with_coach(email)
+      expect log_in(email, coach_password).status() == 401
+      expect listed_by(pat) == ["coach@example.com"]
+    }
+  })
+}
+
+test "a removed coach who's added as a rider is only a rider" {
+  with_server(() => {
+    (pat, coach_sam, ann) = (first_coach(), add_coach("sam"), join("ann"))
+    old_code = mailed_code(() => { _ = forget_password("sam") })
+    expect pat.remove(coach_sam).status() == 204
+
+    code = mailed_code(() => { expect pat.add_rider("sam").status() == 201 })
+    expect choose_password(old_code, password_of("sam")).status() == 403
+    sam = team.accept_invitation("sam", code)
+    restart_with_coach(email_of("sam"))
+
+    expect log_in(email_of("sam"), password_of("sam")).text_at("role") == "rider"
+    expect log_in(email_of("sam"), coach_password).status() == 401
+    expect sam.client.get("{ann.path}/ledger").status() == 404
+    expect sam.client.get("/coaches").status() == 403
+    expect coach_sam.client.get("{sam.path}/ledger").status() == 401
+
+    // Nor do the settings bring them back once the address is free again.
+    expect pat.client.delete(sam.path).status() == 204
+    restart_with_coach(email_of("sam"))
+    expect listed_by(pat) == ["coach@example.com"]
   })
 }

@@ -77,6 +77,7 @@ fn set_up_rider(name: Str) -> Customer {
     staff: [coach()],
     staff_only: [
       "/coaches",
+      "/coaches/:id",
       "/riders",
       "/riders/:rider",
       "/riders/:rider/starting-threshold",

@@ -66,6 +66,10 @@ pub fn mailed_code(request: fn()) -> Text {
   mail.lines().filter_map(line => line.strip_prefix("Code: "))[0]
 }
 
+pub fn forget_password(name: Str) -> Reply {
+  anonymous().post("/forgot", json.object().put("email", email_of(name)).finish())
+}
+
 pub fn choose_password(code: Str, password: Str) -> Reply {
   anonymous().post("/reset", json.object().put("code", code).put("password", password).finish())
 }
@@ -75,7 +79,10 @@ pub data Rider { client: TestClient, path: Text }
 
 // Adds a rider whose threshold is 250 W, and logs them in.
 pub fn join(name: Str) -> Rider {
-  code = mailed_code(() => { expect invite(name).status() == 201 })
+  accept_invitation(name, mailed_code(() => { expect invite(name).status() == 201 }))
+}
+
+pub fn accept_invitation(name: Str, code: Str) -> Rider {
   expect choose_password(code, password_of(name)).status() == 204
   login = log_in(email_of(name), password_of(name))
   Rider { client: as_user(name).with_login(login), path: "/riders/{login.text_at("id")}" }
