@@ -29,8 +29,9 @@ None.
 - Neither the file nor its samples are kept, only the ride's duration, its normalized power and a hash.
 - A ride lasts at most 48 hours, an upload is at most 20 MB, and a threshold is 20 to 1,000 W. A rider can have 20,000 rides and 1,000 threshold changes, and one more gets 409.
 - Every coach sees every rider. A coach has no rides, and can't upload or delete one. Another rider's data gets 404, as if it didn't exist.
-- A coach who tries to remove themselves gets 409 `own_account`, and an id that isn't a coach's gets 404. If two coaches remove each other at once, one gets 204 and stays, and the other gets 401.
+- A coach who tries to remove themselves gets 409 `own_account`, and an id that isn't a coach's gets 404. If two coaches remove each other at once, one gets 204 and stays, and the other gets 401. That can take a second.
 - A removed coach's sessions and mailed codes stop working, and `/login` and `/forgot` treat their address as one that was never on the team. An invitation that they sent still works.
+- A write whose session ends while its body is still arriving saves nothing. It gets 401, or 503 if the body took more than a few seconds.
 - An address that mail can't be sent to, such as `ann@example-.com`, gets 400 `bad_name`. The coach isn't told if the relay later refuses a mail.
 - Adding a rider again before they've joined mails a new code, ends the old one and replaces the starting threshold. Once they've joined, it gets 409.
 - `/forgot` answers 202 for any address, and sends nothing while an unused code is under ten minutes old. After that anyone's request mails a new code, which ends the old one. A rider who hasn't joined gets another week's invitation, or nothing if theirs has expired. Past 60 requests an hour, a client's IP address gets 429.

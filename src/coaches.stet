@@ -29,7 +29,9 @@ fn find_coach(_: Staff<Text>, take _key: http.CallKey, id: Str) -> Member {
   member
 }
 
-// The caller's own account is checked again in this transaction, so they're a coach who stays.
+// The library checks the caller's account again and locks it until the commit, so they're a coach
+// who stays. If two remove each other at once, Postgres takes a second to break the deadlock, and
+// the loser gets 401.
 fn remove_coach(caller: Staff<Text>, edit tx: Tx, leaver: Member) {
   if leaver.id == caller.id {
     fail error.conflict("a coach can't remove themselves", code: "own_account")

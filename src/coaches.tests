@@ -1,3 +1,4 @@
+import tasks
 import server/scenarios {
   Reply, anonymous, becomes_true, checkpoint, fill_in_path, served_routes, set_peer, wait,
 }
@@ -206,6 +207,84 @@ test "a removed coach who's added as a rider is only a rider" {
     // Nor do the settings bring them back once the address is free again.
     expect pat.client.delete(sam.path).status() == 204
     restart_with_coach(email_of("sam"))
+    expect listed_by(pat) == ["coach@example.com"]
+  })
+}
+
+// Each coach asks at the same moment to remove the next, and the last asks to remove the first.
+fn remove_in_a_ring(coaches: [Coach]) -> List<Int> {
+  simulate(
+    only: [],
+    () => tasks.map_index(
+      coaches.size,
+      at => coaches[at].remove(coaches[(at + 1) % coaches.size]).status(),
+    ),
+  )
+}
+
+test "when two coaches remove each other at once, one stays" {
+  set_time_limit(5m)
+  with_server(() => {
+    coaches = [first_coach(), add_coach("kim")]
+    statuses = remove_in_a_ring(coaches)
+    expect statuses.sorted() == [204, 401]
+
+    stayed = if statuses[0] == 204 { 0 } else { 1 }
+    expect listed_by(coaches[stayed]) == [email_of(["coach", "kim"][stayed])]
+    expect coaches[1 - stayed].client.get("/coaches").status() == 401
+  })
+}
+
+test "three coaches can't all remove each other at once" {
+  set_time_limit(5m)
+  with_server(() => {
+    coaches = [first_coach(), add_coach("sam"), add_coach("kim")]
+    statuses = remove_in_a_ring(coaches)
+    expect statuses.sorted() == [204, 204, 401] or statuses.sorted() == [204, 401, 401]
+    for at, status in statuses {
+      target = coaches[(at + 1) % 3]
+      expect target.client.get("/coaches").status() == if status == 204 { 401 } else { 200 }
+    }
+  })
+}
+
+test "when two coaches remove a third at once, one of them gets 404" {
+  set_time_limit(5m)
+  with_server(() => {
+    (removers, sam) = ([first_coach(), add_coach("kim")], add_coach("sam"))
+    statuses = simulate(only: [], () => tasks.map_index(2, at => removers[at].remove(sam).status()))
+    expect statuses.sorted() == [204, 404]
+    expect listed_by(removers[0]) == ["coach@example.com", "kim@example.com"]
+  })
+}
+
+test "a coach can't save a change by holding its body back until they've been removed" {
+  // After a few seconds the library words its refusal as a timeout, as it does after a logout.
+  (delay, refusal) = each((2s, 401), (10s, 503))
+  with_server(() => {
+    (pat, sam, ann) = (first_coach(), add_coach("sam"), join("ann"))
+    before = rows_of_others()
+    (changed, removed) = tasks.all(
+      () => sam.client.with_slow_body(delay).put("{ann.path}/starting-threshold", `{"watts":20}`),
+      () => {
+        wait(1s)
+        pat.remove(sam)
+      },
+    )
+
+    expect removed.status() == 204 and changed.status() == refusal
+    expect rows_of_others() == before
+  })
+}
+
+test "a removal that was answered holds, whatever fails" {
+  set_time_limit(5m)
+  with_server(() => {
+    (pat, sam) = (first_coach(), add_coach("sam"))
+    first = simulate(() => pat.remove(sam))
+    is_removed = sam.client.get("/riders").status() == 401
+    expect is_removed or first.end is not :status(204)
+    expect pat.remove(sam).status() == if is_removed { 404 } else { 204 }
     expect listed_by(pat) == ["coach@example.com"]
   })
 }

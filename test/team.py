@@ -13,12 +13,17 @@ COACH = {"email": "coach@example.com", "password": "a whistle and a stopwatch"}
 FIRST_DAY = datetime.date(1980, 1, 1)
 
 
-def call(method, path, token=None, body=None, content_type="application/json"):
+def port_of(copy):
+    """Several copies of the server can share the database. They're numbered from 0."""
+    return int(os.environ["PORT"]) + copy
+
+
+def call(method, path, token=None, body=None, content_type="application/json", copy=0):
     headers = {"content-type": content_type}
     if token:
         headers["authorization"] = f"Bearer {token}"
     data = json.dumps(body).encode() if isinstance(body, dict) else body
-    request = urllib.request.Request(os.environ["URL"] + path, data, headers, method=method)
+    request = urllib.request.Request(f"http://127.0.0.1:{port_of(copy)}{path}", data, headers, method=method)
     try:
         with urllib.request.urlopen(request, timeout=60) as reply:
             return reply.status, reply.read().decode("utf-8-sig")
@@ -40,9 +45,9 @@ def upload(token, text, day=FIRST_DAY):
     return call("POST", "/rides", token, form.encode(), "multipart/form-data; boundary=edge")
 
 
-def wait_for_log(pattern):
+def wait_for_log(pattern, copy=0):
     for _ in range(600):
-        with open("server.log") as log:
+        with open(f"server{copy}.log") as log:
             if found := re.search(pattern, log.read()):
                 return found
         time.sleep(0.1)
@@ -62,22 +67,23 @@ def join(coach, rider):
 
 
 @contextlib.contextmanager
-def server():
+def server(coach_email=COACH["email"], copy=0):
     """Runs the server, and yields the coach's token."""
     settings = {
-        "COACH_EMAIL": COACH["email"],
+        "PORT": str(port_of(copy)),
+        "COACH_EMAIL": coach_email,
         "COACH_PASSWORD": COACH["password"],
         "MAIL_FROM": "ledger@example.com",
         "SMTP": "log",
     }
 
-    with open("server.log", "w") as log:
+    with open(f"server{copy}.log", "w") as log:
         process = subprocess.Popen([os.environ["PROGRAM"]], env=os.environ | settings, stdout=log, stderr=log)
     try:
-        wait_for_log("listening")
-        yield json.loads(expect(200, call("POST", "/login", body=COACH)))["token"]
+        wait_for_log("listening", copy)
+        yield json.loads(expect(200, call("POST", "/login", body=COACH | {"email": coach_email}, copy=copy)))["token"]
     except BaseException:
-        with open("server.log") as log:
+        with open(f"server{copy}.log") as log:
             print(log.read()[-3000:])
         raise
     finally:

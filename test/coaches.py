@@ -1,0 +1,80 @@
+#!/usr/bin/env python3
+"""Races the removal of coaches on two copies of the built server, with Postgres's real locks."""
+import json
+import threading
+from concurrent.futures import ThreadPoolExecutor
+
+from team import call, expect, join, server
+
+RIVALS, BUSY_COACHES, WRITES_AT_ONCE = 4, 3, 8
+
+
+def add_coach(email):
+    with server(email) as token:
+        return {"token": token, "id": listed_ids(token)[-1]}
+
+
+def listed_ids(token):
+    return [coach["id"] for coach in json.loads(expect(200, call("GET", "/coaches", token)))["items"]]
+
+
+def remove(remover, leaver, copy=0):
+    return call("DELETE", f"/coaches/{leaver['id']}", remover["token"], copy=copy)
+
+
+def expect_shut_out(coach, rider):
+    for copy in [0, 1]:
+        expect(401, call("GET", f"/riders/{rider}/ledger", coach["token"], copy=copy))
+        expect(401, call("DELETE", f"/riders/{rider}", coach["token"], copy=copy))
+
+
+def write_until_shut_out(coach, rider, n, has_begun, gave_up):
+    while not gave_up.is_set():
+        path = f"/riders/{rider}/starting-threshold"
+        reply = call("PUT", path, coach["token"], {"watts": 200 + n}, copy=n % 2)
+        has_begun.set()
+        if reply[0] == 401:
+            return
+        expect(204, reply)
+
+
+def remove_during_writes(remover, leaver, rider):
+    """A coach can't put off their removal by keeping their account busy."""
+    has_begun, gave_up = threading.Event(), threading.Event()
+    with ThreadPoolExecutor(WRITES_AT_ONCE) as pool:
+        writes = [pool.submit(write_until_shut_out, leaver, rider, n, has_begun, gave_up) for n in range(WRITES_AT_ONCE)]
+        try:
+            assert has_begun.wait(60)
+            expect(204, remove(remover, leaver))
+            expect_shut_out(leaver, rider)
+            for running in writes:
+                running.result(60)
+        finally:
+            gave_up.set()
+
+
+def remove_each_other(first, second, rider):
+    """Each asks another copy of the server. Returns the coach who stays."""
+    with ThreadPoolExecutor(2) as pool:
+        statuses = [status for status, _ in pool.map(remove, [first, second], [second, first], [0, 1])]
+    assert sorted(statuses) == [204, 401], statuses
+
+    stayed, removed = (first, second) if statuses[0] == 204 else (second, first)
+    expect_shut_out(removed, rider)
+    return stayed
+
+
+rivals = [add_coach(f"rival{n}@example.com") for n in range(RIVALS)]
+busy_coaches = [add_coach(f"busy{n}@example.com") for n in range(BUSY_COACHES)]
+
+with server("rival0@example.com") as token, server("rival0@example.com", copy=1):
+    assert listed_ids(token) == [coach["id"] for coach in rivals + busy_coaches]
+    ann = join(token, {"email": "ann@example.com", "password": "ann rides up hills"})["id"]
+    for leaver in busy_coaches:
+        remove_during_writes(rivals[0], leaver, ann)
+
+    last = rivals[0]
+    for rival in rivals[1:]:
+        last = remove_each_other(last, rival, ann)
+    assert listed_ids(last["token"]) == [last["id"]]
+    expect(200, call("GET", f"/riders/{ann}/ledger", last["token"]))
