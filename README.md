@@ -79,11 +79,14 @@ These are proved for every input on which the code returns:
 - **The ledger's days.** It runs from the first ride's day through today in UTC, or through the last ride's day if that's later, and skips none. Each ride that's fetched adds its stress once, on its own day, in whatever order they come.
 - **The loads.** `chronic_load` is the 42-day load and `acute_load` the 7-day one, each to the nearest hundredth of the load that's carried. That stays within 0.000042 of the exact one, however long the ledger is. A day with no rides has no stress, and lowers both carried loads until they're zero.
 - **The handlers.** The ledger and the list of rides are worked out in this way from the rows that were fetched, and so is an upload's reply. The export hands each line of that ledger to the CSV writer once, in order.
+- **Removing a coach.** The account that's handed to the accounts library for removal is the one that was asked for. It's never the caller's own, and never one whose role was read as a rider's.
 
 The proofs stop at the form, the SQL and the reply's text. So these are only tested, on the real server and Postgres:
 - That the form's day and file are the ones that are used, that each statement saves and fetches the right rows, and how the numbers are written as JSON and CSV. The server is compared with a plain model of two riders, and is sent generated requests.
 - Which line and reason a refused file is given.
 - Who may see and change what. Every route is also run with and without a rider's rides, thresholds and account, and another rider and a stranger have to be sent the same bytes, refusals included. That leaves out how long a reply takes, and logging in with the rider's real password.
+- That a removed coach is shut out of every route and stays out after a restart, that other accounts and all training stay as they were, and that a coach is left when two or three remove each other at once. Two remove each other on two copies of the server too.
+- The list of coaches, and its order.
 - Invitations and password resets, repeated and simultaneous uploads, crashes and removals during an upload, and the largest ride and history. Mail is only tested with a fake relay and the log.
 
 These are checked as the program runs:

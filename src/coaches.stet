@@ -6,7 +6,7 @@ import server/http { Staff }
 import server/members { Member }
 import server/members_sql
 import server/verbs { Verbs }
-import ./access
+import ./access { Role }
 import ./database { accounts }
 
 pub fn add_routes(edit router: http.Router<Text>) {
@@ -24,6 +24,11 @@ fn list_coaches(_: Staff<Text>) -> Coaches {
 
 // An account can't be read inside a transaction. It's safe to do first, since no role ever changes.
 fn find_coach(_: Staff<Text>, take _key: http.CallKey, id: Str) -> Member {
+  // It's the account that was asked for, and never a rider's.
+  claim if succeeds {
+    members_sql.get(id) returned some(result) and result.role > Int(Role.rider)
+  }
+
   member = error.found(members_sql.get(id))
   if access.role_of(member.role) != :coach { fail error.not_found() }
   member
@@ -33,6 +38,13 @@ fn find_coach(_: Staff<Text>, take _key: http.CallKey, id: Str) -> Member {
 // who stays. If two remove each other at once, Postgres takes a second to break the deadlock, and
 // the loser gets 401.
 fn remove_coach(caller: Staff<Text>, edit tx: Tx, leaver: Member) {
+  // It removes that coach, and nobody else.
+  claim if succeeds { members.remove_account(id: leaver.id) returned _ }
+  claim before members.remove_account(_, id, _, _) { id == leaver.id }
+
+  // Whoever asks is never the one who goes.
+  claim before members.remove_account(_, id, _, _) { id != caller.id }
+
   if leaver.id == caller.id {
     fail error.conflict("a coach can't remove themselves", code: "own_account")
   }

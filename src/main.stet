@@ -82,7 +82,10 @@ fn main() {
 // ## The order of locks
 // The library locks a caller's account before their handler locks any row. So a change to someone
 // else's account has to come before any write too, or it could deadlock with a request of theirs.
-claim before members.remove_account(_, _, _, _) inside riders.remove_rider { has_written_nothing() }
+claim before members.remove_account(_, _, _, _) inside riders.remove_rider, coaches.remove_coach {
+  has_written_nothing()
+}
+
 claim before password_reset.invite(_, _, _, _) inside riders.add_rider { has_written_nothing() }
 
 spec fn has_written_nothing() -> Bool {
