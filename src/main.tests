@@ -93,7 +93,25 @@ test "each route keeps riders apart" {
   access_test.run(with_server, set_up_rider)
 }
 
+// Each of the two set-ups removes one, and the search needs one too. It runs much longer if it
+// can't make that route work.
+fn with_spare_coaches(scene: fn()) {
+  with_server(() => {
+    for name in ["sam", "kim", "al"] { team.restart_with_coach(team.email_of(name)) }
+    scene()
+  })
+}
+
+fn set_up_and_remove_coach(name: Str) -> Customer {
+  customer = set_up_rider(name)
+  remover = customer.staff[0]
+  expect remover.delete("/coaches/{remover.get("/coaches").text_at("items.1.id")}").status() == 204
+  customer
+}
+
 test "no sequence of requests panics or gets a 500" (seed: request_search.Seed) {
   set_time_limit(5m)
-  request_search.run(with_server, seed, set_up_rider, requests: 60)  // for each of 128 seeds
+
+  // These requests are sent for each of 128 seeds.
+  request_search.run(with_spare_coaches, seed, set_up_and_remove_coach, requests: 60)
 }
