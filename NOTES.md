@@ -31,6 +31,7 @@ None.
 - Every coach sees every rider. A coach has no rides, and can't upload or delete one. Another rider's data gets 404, as if it didn't exist.
 - A coach who tries to remove themselves gets 409 `own_account`, and an id that isn't a coach's gets 404. If two coaches remove each other at once, one gets 204 and stays, and the other gets 401. That can take a second.
 - A removed coach's sessions and mailed codes stop working, and `/login` and `/forgot` treat their address as one that was never on the team. An invitation that they sent still works.
+- A path that can't be read, such as one with `%00` or `%2F` in an id, gets 400 on every route, whoever asks.
 - A write whose session ends while its body is still arriving saves nothing. It gets 401, or 503 if the body took more than a few seconds.
 - An address that mail can't be sent to, such as `ann@example-.com`, gets 400 `bad_name`. The coach isn't told if the relay later refuses a mail.
 - Adding a rider again before they've joined mails a new code, ends the old one and replaces the starting threshold. Once they've joined, it gets 409.
