@@ -6,29 +6,36 @@ None.
 ## Rules that must always hold
 1. Every second of my ride counts once: a dropout is zero watts, and the sample count is the duration.
 2. My normalized power comes from averages of exactly the 30 samples ending at each second, and a ride shorter than 30 samples has none.
-3. A ride is scored against the threshold that I had on its day, so a later threshold never rewrites my past.
+3. An uploaded ride is scored against the threshold that I had on its day, so a later threshold never rewrites my past.
 4. Each of my rides is in the ledger once, on its own day, however late or often I upload it.
 5. A day with no rides decays both of my loads and adds nothing.
 6. Only I and the coaches see my training. No reply to anyone else depends on it, even a refusal.
 7. Only someone who can read my mail can choose my password, and a code works once.
 8. Once a coach's removal has been answered, nothing that they ask afterward shows or changes anyone's training.
 9. The team always keeps at least one coach.
-10. Removing a coach changes no other account, and no rider's training.
+10. Removing a coach changes no other account, and no rider's training, even what they entered or corrected.
+11. When my file replaces an entered ride, every ledger that's read has exactly one of the two.
+12. A correction changes only its own ride's stress, and undoing it gives me the ledger that I'd have had without it.
+13. No threshold changes a stress that was entered or corrected by hand.
 
 ## Other rules
 - A ride runs from its file's first row through its last, so `second` may start anywhere. A dropout at either end only counts if the file has a row for it.
 - The first rolling value is at the 30th sample. Shorter windows before it aren't averaged in.
-- A ride under 30 samples is kept, with null for its normalized power, intensity and stress, and adds nothing to the ledger.
+- A ride under 30 samples is kept, with null for its normalized power, intensity and stress, and adds nothing to the ledger. A correction gives it a stress, and its `computed_stress` stays null.
 - Normalized power is rounded to hundredths, and intensity and stress are each worked out from that. A half is rounded up.
 - Both loads start at zero before the first ride. They're carried in millionths, rounded down, and a day's row has them as of that day's end.
 - A ride belongs wholly to the `day` that's sent with it. A ride's or a threshold's day can be from 1980 through tomorrow in UTC, since a rider may be ahead of it. The ledger's today is UTC's, and it runs on to a ride that's dated tomorrow.
-- Setting, correcting or deleting a threshold scores the rides that it covers again, including those already uploaded.
+- Setting, correcting or deleting a threshold scores the rides that it covers again, including those already uploaded. An entered ride only shows the new `threshold`, and a corrected one keeps the coach's `stress`.
+- An entered ride lasts 60 seconds or more, and its intensity is 0.1 to 2. A corrected stress is 0 to 5,000. More than three decimals in the one, or two in the other, get 400, unless they're only trailing zeros.
+- A note has 1 to 200 code points, and no control character (U+0000 to U+001F, or U+007F to U+009F). It's kept as sent, so two notes that differ in case, spaces or how an accent is encoded are different notes.
+- A ride that's corrected to zero stays in the list, and can be the ledger's first. Sending a corrected ride again is still a duplicate, and keeps the correction.
+- An upload with `replaces` is saved under a new id and its own `day`, and the entered ride goes, with any correction. Its refusals come in this order, and change nothing: 400 for the form or the file, 404 if `replaces` isn't one of that rider's rides, 409 `not_entered`, and 409 `duplicate_ride`. A `replaces` that's empty or isn't an id gets that 404, and so does one of two uploads that replace a ride at once.
 - The `idempotency-key` header is ignored.
 - A file with a bad row is refused whole, with 400 `bad_ride_file` and its line. That includes a repeated second and a reading over 5,000 W.
 - A header may have up to 1,000 columns, and can't have the same name twice. Case and surrounding spaces don't matter in `second` and `watts`, and the first column that matches is used.
 - Neither the file nor its samples are kept, only the ride's duration, its normalized power and a hash.
-- A ride lasts at most 48 hours, an upload is at most 20 MB, and a threshold is 20 to 1,000 W. A rider can have 20,000 rides and 1,000 threshold changes, and one more gets 409.
-- Every coach sees every rider. A coach has no rides, and can't upload or delete one. Another rider's data gets 404, as if it didn't exist.
+- A ride lasts at most 48 hours, an upload is at most 20 MB, and a threshold is 20 to 1,000 W. A rider can have 20,000 rides, uploaded or entered, and 1,000 threshold changes, and one more gets 409. At that limit even a duplicate gets `too_many_rides`, but a file can still replace an entered ride.
+- Every coach sees every rider. A coach has no rides, and can't upload one. They can delete an entered ride, whoever entered it, but get 403 for an uploaded one and 404 for an unknown one. A rider gets 403 for making or undoing a correction, whatever the id. Another rider's data gets 404, as if it didn't exist.
 - A coach who tries to remove themselves gets 409 `own_account`, and an id that isn't a coach's gets 404. If two coaches remove each other at once, one gets 204 and stays, and the other gets 401. That can take a second.
 - A removed coach's sessions and mailed codes stop working, and `/login` and `/forgot` treat their address as one that was never on the team. An invitation that they sent still works.
 - A path that can't be read, such as one with `%00` or `%2F` in an id, gets 400 on every route, whoever asks.
