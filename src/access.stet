@@ -54,13 +54,17 @@ Rides is tables.OfMember {
   member_column = "rider_id"
 }
 
-// Only a rider adds or deletes rides, and only their own.
+pub fn rides_for_coach(coach: Staff<Text>) -> sql.Writable<Rides, sql.Everyone> {
+  Rides.whole().for_staff(coach)
+}
+
+// Only a rider uploads or deletes rides, and only their own.
 pub fn own_rides(viewer: MaybeStaff<Text>) -> sql.Writable<Rides> {
   if viewer.staff is not none { fail error.forbidden() }
   Rides.writable(viewer.caller.owner())
 }
 
 pub fn visible_rides(viewer: MaybeStaff<Text>) -> sql.Rows<Rides> {
-  if viewer.staff is some(coach) { return Rides.whole().for_staff(coach).read_only() }
+  if viewer.staff is some(coach) { return rides_for_coach(coach).read_only() }
   Rides.readable(viewer.caller.owner())
 }

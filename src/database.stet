@@ -53,5 +53,21 @@ pub Migrations is db.Schema {
           constraint uploaded_once unique (rider_id, day, samples_hash))
         """,
     ),
+    db.step(
+      "add_entered_rides",
+      """
+        alter table ride
+          alter column samples_hash drop not null,
+          add column estimate numeric(4, 3) check (estimate between 0.1 and 2),
+          add column note text,
+          add constraint uploaded_or_entered check (
+            (estimate is null) = (samples_hash is not null) and (estimate is null) = (note is null)),
+          drop constraint power_needs_30_samples,
+          add constraint power_needs_30_samples check (
+            (normalized_power is null) = (samples_hash is null or seconds < 30));
+        create unique index entered_once on ride (rider_id, day, seconds, estimate, note)
+          where note is not null
+        """,
+    ),
   ]
 }

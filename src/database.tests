@@ -4,7 +4,7 @@ import sql
 import server/db { Db }
 import server/scenarios
 import server/test_db
-import ./team { join, set_threshold, steady_file, upload, with_server }
+import ./team { enter, entry, join, set_threshold, steady_file, upload, with_server }
 
 with scenarios
 
@@ -35,6 +35,31 @@ test "the database refuses a row that breaks a rule" {
     expect_refusal(
       "insert into threshold_change select rider_id, day, 300 from threshold_change",
       :duplicate("threshold_change_pkey"),
+    )
+  })
+}
+
+test "the database refuses an entered ride that's there twice, or has part of a file" {
+  with_server(() => {
+    ann = join("ann")
+    _ = enter(ann.client, ann, entry("2027-03-01"))
+
+    expect_refusal("update ride set normalized_power = 200", :constraint("power_needs_30_samples"))
+    expect_refusal("update ride set note = null", :constraint("uploaded_or_entered"))
+    expect_refusal(
+      "update ride set note = null, estimate = null",
+      :constraint("uploaded_or_entered"),
+    )
+    expect_refusal(
+      "update ride set samples_hash = 'a', normalized_power = 200",
+      :constraint("uploaded_or_entered"),
+    )
+    expect_refusal(
+      """
+        insert into ride (id, rider_id, day, seconds, estimate, note)
+        select gen_random_uuid(), rider_id, day, seconds, estimate, note from ride
+        """,
+      :duplicate("entered_once"),
     )
   })
 }

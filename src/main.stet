@@ -17,6 +17,7 @@ import ./access { Role }
 import ./accounts
 import ./coaches
 import ./database
+import ./entered_rides
 import ./reports
 import ./riders
 import ./rides
@@ -29,6 +30,7 @@ fn add_routes(edit router: http.Router<Text>, mail_sender: Str) {
   riders.add_routes(edit router)
   thresholds.add_routes(edit router)
   rides.add_routes(edit router)
+  entered_rides.add_routes(edit router)
   reports.add_routes(edit router)
   router.background(() => accounts.mail_codes(mail_sender))
   router.health("/healthz", () => true)

@@ -4,7 +4,8 @@ import server/request_search
 import server/scenarios
 import server/test_db
 import ./team {
-  coach, coach_email, coach_password, join, log_in, set_threshold, steady_file, upload, with_server,
+  coach, coach_email, coach_password, enter, entry, join, log_in, set_threshold, steady_file,
+  upload, with_server,
 }
 
 with scenarios
@@ -68,6 +69,8 @@ fn set_up_rider(name: Str) -> Customer {
     _ = upload(rider.client, day, steady_file(60, watts))
     _ = set_threshold(rider, day, watts + 50)
   }
+
+  _ = enter(rider.client, rider, entry("2027-02-28", note: "{name} on the spare bike"))
 
   rides = "{rider.path}/rides"
   _ = rider.client.get("{rides}?after={rider.client.get("{rides}?limit=1").text_at("next")}")

@@ -1,4 +1,4 @@
-// Riders upload their rides. A ride's row has only what comes from its file. Its intensity and
+// Riders upload their rides. An upload saves only what comes from its file. Its intensity and
 // stress are worked out when it's read, so they follow a threshold that's corrected afterward.
 import error
 import multipart
@@ -16,7 +16,7 @@ import ./power
 import ./ride_file { BadFile }
 import ./stream { Stream }
 import ./thresholds
-import ./training { Ride, ScoredRide, Training }
+import ./training { NotedRide, Ride, ScoredRide, Training }
 
 // For each rider. It's two a day for 27 years, and it keeps any day's stress within a
 // `ledger.Load`.
@@ -99,25 +99,34 @@ fn add_ride(uploader: MaybeStaff<Text>, edit tx: Tx, upload: Upload) -> Created<
   claim if succeeds {
     any thresholds.of_rider(_, _, rider) returned fetched {
       rider == uploader.caller.id
-        and any Tx.execute_one<Ride>(_, _) returned some(saved) {
+        and any Tx.execute_one<NotedRide>(_, _) returned some(saved) {
           result.value == saved.scored(fetched)
         }
     }
   }
 
   (rides, new) = (access.own_rides(uploader), upload.ride)
-  if row.required(tx.one<Int>("select count(*) from {rides}")) >= max_rides {
-    fail error.conflict(code: "too_many_rides")
-  }
+  check_room(uploader, edit tx, uploader.caller.id)
 
-  added = tx.execute_one<Ride>("""
+  added = tx.execute_one<NotedRide>("""
     insert into {rides} (id, day, seconds, normalized_power, samples_hash)
     values ({new.id}, {new.day}, {new.seconds}, {new.normalized_power}, {upload.samples_hash})
     on conflict (rider_id, day, samples_hash) do nothing returning *
     """)
-    else fail error.conflict("that day already has this ride", code: "duplicate_ride")
+    else fail duplicate()
 
   Created(added.scored(thresholds.of_rider(uploader, edit tx, uploader.caller.id)))
+}
+
+// Fails with 409 unless the rider has room for another ride.
+pub fn check_room(viewer: MaybeStaff<Text>, edit tx: Tx, rider: Str) {
+  count =
+    tx.one<Int>("select count(*) from {access.visible_rides(viewer)} where rider_id = {rider}")
+  if row.required(count) >= max_rides { fail error.conflict(code: "too_many_rides") }
+}
+
+pub fn duplicate() -> error.Error {
+  error.conflict("that day already has this ride", code: "duplicate_ride")
 }
 
 // Reads `after` and `limit` from the query string.
@@ -133,7 +142,7 @@ fn list_rides(
   claim if succeeds {
     any thresholds.of_rider(_, _, asked) returned fetched {
       asked == rider
-        and any Tx.page<Ride>(_, _, _, _) returned found {
+        and any Tx.page<NotedRide>(_, _, _, _) returned found {
           result.items.size == found.items.size
             and every at, ride in found.items { result.items[at] == ride.scored(fetched) }
         }
@@ -142,7 +151,7 @@ fn list_rides(
 
   history = thresholds.of_rider(viewer, edit tx, rider)
   rides = access.visible_rides(viewer).where("rider_id = {rider}")
-  page = tx.page<Ride>(rides, "day desc, id desc", paging.page())
+  page = tx.page<NotedRide>(rides, "day desc, id desc", paging.page())
   Page { items: page.items.map(ride => ride.scored(history)), next: page.next }
 }
 
@@ -160,7 +169,7 @@ pub fn training_of(viewer: MaybeStaff<Text>, edit tx: Tx, rider: Str) -> Trainin
 
   history = thresholds.of_rider(viewer, edit tx, rider)
   rides = tx.all<Ride>("""
-    select id, day, seconds, normalized_power from {access.visible_rides(viewer)}
+    select id, day, seconds, normalized_power, estimate from {access.visible_rides(viewer)}
     where rider_id = {rider}
     """)
   Training { rides, history }

@@ -10,7 +10,8 @@ test "an hour at the threshold has an intensity of 1 and a stress of 100" {
     ride = upload(join("ann").client, "2027-03-01", steady_file(3_600, 250))
     expect ride.status() == 201 and ride.text_at("day") == "2027-03-01"
     expect ride.body.ends_with(
-      `"seconds":3600,"normalized_power":250.00,"threshold":250,"intensity":1.000,"stress":100.00}`
+      `"seconds":3600,"normalized_power":250.00,"threshold":250,"intensity":1.000,"stress":100.00,`
+        + `"source":"file","note":null}`
     )
   })
 }
@@ -26,7 +27,8 @@ test "a ride of 29 samples is kept, with no power, intensity or stress" {
   with_server(() => {
     ride = upload(join("ann").client, "2027-03-01", steady_file(29, 900))
     expect ride.body.ends_with(
-      `"seconds":29,"normalized_power":null,"threshold":250,"intensity":null,"stress":null}`
+      `"seconds":29,"normalized_power":null,"threshold":250,"intensity":null,"stress":null,`
+        + `"source":"file","note":null}`
     )
   })
 }

@@ -59,5 +59,23 @@ pub fn stress(seconds: Seconds, power: Power, threshold: Threshold) -> Stress {
   Hundredths.units(divide(seconds * power.units * power.units, 3_600 * threshold * threshold))
 }
 
+// The intensity that's entered for a ride that has no file.
+pub type Estimate = Intensity where 0.1 <= it <= 2
+
+// Hours × intensity² × 100.
+pub fn estimated_stress(seconds: Seconds, estimate: Estimate) -> Stress {
+  claim is_nearest(
+    result.units,
+    100 * 100 * seconds * estimate.units * estimate.units,
+    3_600 * 1_000 * 1_000,
+  )
+
+  // An hour at an intensity of 1 is 100, and no ride that's entered counts as rest.
+  claim if seconds == 3_600 and estimate == 1.000 { result == 100.00 }
+  claim if seconds >= 60 { result > 0.00 }
+
+  Hundredths.units(divide(seconds * estimate.units * estimate.units, 360_000))
+}
+
 // Rounds a half up.
 fn divide(above: Int, below: Int) -> Int { (2 * above + below) / (2 * below) }

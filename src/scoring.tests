@@ -10,6 +10,9 @@ expect stress(3_600, 200.00, 300) == 44.44  // An intensity of 0.667 would give 
 expect stress(30, 0.00, 250) == 0.00
 expect stress(max_seconds, 5_000.00, 20) == 300_000_000.00
 
+expect estimated_stress(5_400, 0.900) == 121.50
+expect estimated_stress(1_800, 0.750) == 28.13  // It's exactly 28.125.
+
 test "a threshold applies from its own day until the next, in any order of entry" {
   march = ThresholdChange { day: date("2027-03-01"), watts: 260 }
   june = ThresholdChange { day: date("2027-06-01"), watts: 240 }

@@ -104,3 +104,12 @@ pub fn post_form(client: TestClient, parts: [multipart.Part]) -> Reply {
 pub fn upload(client: TestClient, day: Str, file: Str) -> Reply {
   post_form(client, [:field("day", day), :file("file", "ride.csv", "text/csv", file)])
 }
+
+// The intensity is JSON, so that a test can choose how it's written.
+pub fn entry(day: Str, seconds: Int = 3_600, intensity: Str = "1", note: Str = "A race") -> Text {
+  "\{\"day\":\"{day}\",\"seconds\":{seconds},\"intensity\":{intensity},\"note\":{json.quote(note)}}"
+}
+
+pub fn enter(author: TestClient, rider: Rider, body: Str) -> Reply {
+  author.post("{rider.path}/rides", body)
+}

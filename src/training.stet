@@ -8,9 +8,35 @@ import time { Date }
 import uuid { Uuid }
 import ./ledger { Effort, Entry, Load }
 import ./power { Hundredths, Power }
-import ./scoring { Intensity, Seconds, Stress, Threshold, Thresholds, is_nearest }
+import ./scoring { Estimate, Intensity, Seconds, Stress, Threshold, Thresholds, is_nearest }
 
-pub data Ride is Row { id: Uuid, day: Date, seconds: Seconds, normalized_power: Power? }
+// A ride that was entered has an `estimate` of its intensity, and no power.
+pub data Ride is Row {
+  id: Uuid,
+  day: Date,
+  seconds: Seconds,
+  normalized_power: Power?,
+  estimate: Estimate? = none,
+}
+
+fn Ride.intensity(self, threshold: Threshold) -> Intensity? {
+  if @estimate is some(estimate) { return estimate }
+  scoring.intensity(try @normalized_power, threshold)
+}
+
+fn Ride.stress(self, threshold: Threshold) -> Stress? {
+  if @estimate is some(estimate) { return scoring.estimated_stress(@seconds, estimate) }
+  scoring.stress(@seconds, try @normalized_power, threshold)
+}
+
+pub type Note = Text
+  where 1 <= it.char_count() <= 200 and not it.has_controls(),
+    "has to have 1 to 200 characters, and no control character"
+
+// Notes are kept out of a Ride, so that a ledger doesn't have to fetch them.
+pub data NotedRide is Row { ride: Ride, note: Note? }
+
+pub type Source = file | entered
 
 pub data ScoredRide {
   id: Uuid,
@@ -20,32 +46,41 @@ pub data ScoredRide {
   threshold: Threshold,
   intensity: Intensity?,
   stress: Stress?,
+  source: Source,
+  note: Note?,
 }
 
 ScoredRide is Json { writes_null = true }
 
-pub fn Ride.scored(self, history: Thresholds) -> ScoredRide {
-  claim result.id == @id and result.day == @day
-  claim result.seconds == @seconds and result.normalized_power == @normalized_power
+pub fn NotedRide.scored(self, history: Thresholds) -> ScoredRide {
+  claim result.id == @ride.id and result.day == @ride.day and result.note == @note
+  claim result.seconds == @ride.seconds and result.normalized_power == @ride.normalized_power
+  claim (result.source == :entered) == (@ride.estimate is not none)
 
-  // It's scored from its own duration and power, and the threshold of its own day.
-  claim result.threshold == history.on(@day)
-  claim if @normalized_power is some(watts) {
+  // It's scored from its own duration and estimate, or else from its power and the threshold of its
+  // own day.
+  claim result.threshold == history.on(@ride.day)
+  claim if @ride.estimate is some(estimate) {
+    result.intensity == some(estimate)
+      and result.stress == some(scoring.estimated_stress(@ride.seconds, estimate))
+  } else if @ride.normalized_power is some(watts) {
     result.intensity == some(scoring.intensity(watts, result.threshold))
-      and result.stress == some(scoring.stress(@seconds, watts, result.threshold))
+      and result.stress == some(scoring.stress(@ride.seconds, watts, result.threshold))
   } else {
     result.intensity is none and result.stress is none
   }
 
-  threshold = history.on(@day)
+  threshold = history.on(@ride.day)
   ScoredRide {
-    id: @id,
-    day: @day,
-    seconds: @seconds,
-    normalized_power: @normalized_power,
+    id: @ride.id,
+    day: @ride.day,
+    seconds: @ride.seconds,
+    normalized_power: @ride.normalized_power,
     threshold,
-    intensity: @normalized_power.map(watts => scoring.intensity(watts, threshold)),
-    stress: @normalized_power.map(watts => scoring.stress(@seconds, watts, threshold)),
+    intensity: @ride.intensity(threshold),
+    stress: @ride.stress(threshold),
+    source: if @ride.estimate is none { :file } else { :entered },
+    note: @note,
   }
 }
 
@@ -97,7 +132,7 @@ pub fn Training.lines(self, today: Date) -> List<Line> {
 
 // A ride that's too short to have a stress adds nothing.
 fn Training.efforts(self) -> List<Effort> {
-  @rides.map(ride => Effort { day: ride.day, stress: ride.scored(@history).stress else 0.00 })
+  @rides.map(ride => Effort { day: ride.day, stress: ride.stress(@history.on(ride.day)) else 0.00 })
 }
 
 fn rounded(load: Load) -> Hundredths {
@@ -113,6 +148,10 @@ spec fn Training.has_ride_on(self, day_number: Int) -> Bool {
 
 // In hundredths.
 spec fn stress_of(ride: Ride, history: Thresholds) -> Int {
+  if ride.estimate is some(estimate) {
+    return scoring.estimated_stress(ride.seconds, estimate).units
+  }
+
   watts = ride.normalized_power else return 0
   scoring.stress(ride.seconds, watts, history.on(ride.day)).units
 }

@@ -1,0 +1,67 @@
+// A rider or a coach enters a ride that has no file. Its row doesn't say who did, so it stays when
+// that coach is removed.
+import json { Json }
+import time { Date }
+import uuid
+import server/db { Tx }
+import server/http { Created, MaybeStaff }
+import server/verbs { Verbs }
+import ./access
+import ./calendar
+import ./json_body
+import ./rides
+import ./scoring { Estimate }
+import ./stream { max_seconds }
+import ./thresholds
+import ./training { Note, NotedRide, ScoredRide }
+
+pub fn add_routes(edit router: http.Router<Text>) {
+  router.change("POST /riders/:rider/rides", enter_ride)
+}
+
+type EnteredSeconds = Int where 60 <= it <= max_seconds
+
+data NewRide is Json { day: Date, seconds: EnteredSeconds, intensity: Estimate, note: Note }
+
+fn enter_ride(
+  author: MaybeStaff<Text>,
+  edit tx: Tx,
+  rider: Str,
+  body: http.Later<json.Doc>,
+  new: NewRide,
+) -> Created<ScoredRide> {
+  // The reply is the row that was saved, scored with its rider's thresholds.
+  claim if succeeds {
+    any thresholds.of_rider(_, _, asked) returned fetched {
+      asked == rider
+        and any Tx.execute_one<NotedRide>(_, _) returned some(saved) {
+          result.value == saved.scored(fetched)
+        }
+    }
+  }
+
+  json_body.check_is_number(body, "intensity")
+  calendar.check_day(new.day, Clock.now())
+  history = thresholds.of_rider(author, edit tx, rider)  // It's 404 for another rider.
+  rides.check_room(author, edit tx, rider)
+
+  // The library fills in a rider's own id, and only lets a coach name one.
+  id = uuid.v4(Random.bytes(16))
+  added = if author.staff is some(coach) {
+    tx.execute_one<NotedRide>("""
+      insert into {access.rides_for_coach(coach)} (rider_id, id, day, seconds, estimate, note)
+      values ({rider}, {id}, {new.day}, {new.seconds}, {new.intensity}, {new.note})
+      on conflict (rider_id, day, seconds, estimate, note) where note is not null do nothing
+      returning *
+      """)
+  } else {
+    tx.execute_one<NotedRide>("""
+      insert into {access.own_rides(author)} (id, day, seconds, estimate, note)
+      values ({id}, {new.day}, {new.seconds}, {new.intensity}, {new.note})
+      on conflict (rider_id, day, seconds, estimate, note) where note is not null do nothing
+      returning *
+      """)
+  }
+
+  Created((added else fail rides.duplicate()).scored(history))
+}

@@ -1,0 +1,133 @@
+import tasks
+import server/scenarios { anonymous }
+import server/test_db
+import ./team {
+  coach, enter, entry, first_coach, join, set_threshold, steady_file, upload, with_server,
+}
+
+with scenarios
+
+test "an entered ride is scored from its intensity, listed and counted in the ledger" {
+  with_server(() => {
+    ann = join("ann")
+    ride = enter(ann.client, ann, entry("2027-02-28", 5_400, "0.9", "Race on the spare bike"))
+    expect ride.status() == 201
+    expect ride.body.contains(
+      `"day":"2027-02-28","seconds":5400,"normalized_power":null,"threshold":250,`
+        + `"intensity":0.900,"stress":121.50,"source":"entered","note":"Race on the spare bike"`
+    )
+
+    expect set_threshold(ann, "2027-02-28", 200).status() == 204
+    expect coach().get("{ann.path}/rides").json_at("items.0")
+      == ride.body.replace(`"threshold":250`, `"threshold":200`)
+    expect ann.client.get("{ann.path}/ledger").json_at("days.0.stress") == "121.50"
+  })
+}
+
+test "only its rider or a coach enters a ride, and only for a rider" {
+  with_server(() => {
+    (ann, bo, pat, ride) = (join("ann"), join("bo"), first_coach(), entry("2027-03-01"))
+    (other, unknown) = (enter(bo.client, ann, ride), bo.client.post("/riders/nobody/rides", ride))
+    expect other.status() == 404 and other.body == unknown.body
+    expect enter(anonymous(), ann, ride).status() == 401
+    for id in ["nobody", pat.id[..]] {
+      expect pat.client.post("/riders/{id}/rides", ride).status() == 404
+    }
+
+    expect test_db.rows("select id from ride").is_empty()
+    expect enter(pat.client, ann, ride).status() == 201
+    expect [ann, bo].map(rider => rider.client.get("{rider.path}/rides").int_at("items.size"))
+      == [1, 0]
+  })
+}
+
+test "an entry is a duplicate if all of it is the same, whoever sends it" {
+  with_server(() => {
+    (ann, bo) = (join("ann"), join("bo"))
+    authors = [ann.client, coach()]
+    for author in authors {
+      _ = enter(ann.client, ann, entry("2027-03-01", 60, "0.9", "Café"))
+      again = enter(author, ann, entry("2027-03-01", 60, "0.900", "Café"))
+      expect again.status() == 409 and again.text_at("code") == "duplicate_ride"
+    }
+
+    others = [
+      entry("2027-02-28", 60, "0.9", "Café"),
+      entry("2027-03-01", 61, "0.9", "Café"),
+      entry("2027-03-01", 60, "0.901", "Café"),
+      entry("2027-03-01", 60, "0.9", "café"),
+      entry("2027-03-01", 60, "0.9", "Café "),
+      entry("2027-03-01", 60, "0.9", "Cafe\u{301}"),
+    ]
+    for at, other in others { expect enter(authors[at % 2], ann, other).status() == 201 }
+    expect enter(bo.client, bo, entry("2027-03-01", 60, "0.9", "Café")).status() == 201
+
+    // This file has the same day, duration and intensity.
+    expect upload(ann.client, "2027-03-01", steady_file(60, 225)).status() == 201
+  })
+}
+
+test "a ride that its rider and a coach enter at once is saved once" {
+  set_time_limit(5m)
+  with_server(() => {
+    ann = join("ann")
+    authors = [ann.client, coach()]
+    statuses = simulate(
+      only: [],
+      () => tasks.map_index(2, at => enter(authors[at], ann, entry("2027-03-01")).status()),
+    )
+    expect statuses.sorted() == [201, 409] and test_db.rows("select id from ride").size == 1
+  })
+}
+
+test "an entry with a missing or bad field is refused, and nothing is rounded" {
+  with_server(() => {
+    ann = join("ann")
+    var bodies = ["1979-12-31", "2027-03-03", "2027-02-30", "0000-01-01", ""].map(day => entry(day))
+    for seconds in [59, 172_801, -60] { bodies.push(entry("2027-03-01", seconds)) }
+    for intensity in [
+      "0.099",
+      "2.001",
+      "0.7505",
+      "0.75000000000000000000001",
+      "-1",
+      "1e99",
+      "null",
+      `"1"`,
+    ] {
+      bodies.push(entry("2027-03-01", intensity: intensity))
+    }
+
+    for note in ["", "é".repeat(201)[..], "a\nb", "a\tb", "\u{0}", "\u{7f}", "\u{9f}"] {
+      bodies.push(entry("2027-03-01", note: note))
+    }
+
+    fields = [`"day":"2027-03-01"`, `"seconds":60`, `"intensity":1`, `"note":"a"`]
+    for missing in fields {
+      bodies.push("\{" + fields.filter(f => f != missing).join(",") + "}")
+    }
+
+    bodies.push(`{"day":"2027-03-01","seconds":60.5,"intensity":1,"note":"a"}`)
+    bodies.push(`{"day":"2027-03-01","seconds":60,"intensity":1,"note":"\ud800"}`)
+
+    for body in bodies { expect enter(ann.client, ann, body).status() == 400 }
+    expect test_db.rows("select id from ride").is_empty()
+  })
+}
+
+test "an entry may be at any of its limits, and its note is kept as sent" {
+  with_server(() => {
+    ann = join("ann")
+    expect enter(ann.client, ann, entry("1980-01-01", 60, "0.1")).json_at("stress") == "0.02"
+    expect enter(ann.client, ann, entry("2027-03-02", 172_800, "2")).json_at("stress") == "19200.00"
+    expect enter(ann.client, ann, entry("2027-03-01", 60, "0.7500")).json_at("intensity") == "0.750"
+    for note in [
+      "é".repeat(200)[..],
+      "🚲".repeat(200),
+      " ",
+      "\u{feff} \"a\" \\ 'b' \u{2028}\u{a0}",
+    ] {
+      expect enter(ann.client, ann, entry("2027-03-01", note: note)).text_at("note") == note
+    }
+  })
+}
