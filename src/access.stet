@@ -5,6 +5,7 @@ import json { Json }
 import sql
 import server/http { MaybeStaff, Staff }
 import server/tables
+import ./training { Source }
 
 // In order of rank, since the library knows a role by its number. A coach is its "staff".
 pub type Role = rider | coach
@@ -58,10 +59,29 @@ pub fn rides_for_coach(coach: Staff<Text>) -> sql.Writable<Rides, sql.Everyone> 
   Rides.whole().for_staff(coach)
 }
 
-// Only a rider uploads or deletes rides, and only their own.
+// Only a rider uploads rides, and only their own.
 pub fn own_rides(viewer: MaybeStaff<Text>) -> sql.Writable<Rides> {
   if viewer.staff is not none { fail error.forbidden() }
   Rides.writable(viewer.caller.owner())
+}
+
+// These differ in type, since the library fills in a rider's own id, and only lets a coach name
+// one.
+pub type WritableRides = own(sql.Writable<Rides>) | anyones(sql.Writable<Rides, sql.Everyone>)
+
+pub fn writable_rides(viewer: MaybeStaff<Text>) -> WritableRides {
+  if viewer.staff is some(coach) {
+    :anyones(rides_for_coach(coach))
+  } else {
+    :own(own_rides(viewer))
+  }
+}
+
+// Only its rider deletes an uploaded ride.
+pub fn check_may_delete(viewer: MaybeStaff<Text>, source: Source) {
+  claim succeeds == (viewer.staff is none or source == :entered)
+
+  if viewer.staff is not none and source == :file { fail error.forbidden() }
 }
 
 pub fn visible_rides(viewer: MaybeStaff<Text>) -> sql.Rows<Rides> {

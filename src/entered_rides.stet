@@ -45,18 +45,16 @@ fn enter_ride(
   history = thresholds.of_rider(author, edit tx, rider)  // It's 404 for another rider.
   rides.check_room(author, edit tx, rider)
 
-  // The library fills in a rider's own id, and only lets a coach name one.
   id = uuid.v4(Random.bytes(16))
-  added = if author.staff is some(coach) {
-    tx.execute_one<NotedRide>("""
-      insert into {access.rides_for_coach(coach)} (rider_id, id, day, seconds, estimate, note)
+  added = match access.writable_rides(author) {
+    :anyones(rows) => tx.execute_one<NotedRide>("""
+      insert into {rows} (rider_id, id, day, seconds, estimate, note)
       values ({rider}, {id}, {new.day}, {new.seconds}, {new.intensity}, {new.note})
       on conflict (rider_id, day, seconds, estimate, note) where note is not null do nothing
       returning *
       """)
-  } else {
-    tx.execute_one<NotedRide>("""
-      insert into {access.own_rides(author)} (id, day, seconds, estimate, note)
+    :own(rows) => tx.execute_one<NotedRide>("""
+      insert into {rows} (id, day, seconds, estimate, note)
       values ({id}, {new.day}, {new.seconds}, {new.intensity}, {new.note})
       on conflict (rider_id, day, seconds, estimate, note) where note is not null do nothing
       returning *

@@ -131,3 +131,18 @@ test "an entry may be at any of its limits, and its note is kept as sent" {
     }
   })
 }
+
+test "its rider or a coach deletes an entered ride, which can then be entered again" {
+  with_server(() => {
+    (ann, bo) = (join("ann"), join("bo"))
+    kept = enter(ann.client, ann, entry("2027-02-28")).text_at("id")
+    for (author, remover) in [(ann.client, coach()), (coach(), ann.client), (coach(), coach())] {
+      path = "/rides/{enter(author, ann, entry("2027-03-01")).text_at("id")}"
+      expect bo.client.delete(path).status() == 404
+      expect remover.delete(path).status() == 204 and remover.delete(path).status() == 404
+    }
+
+    expect coach().delete("/rides/unknown").status() == 404
+    expect test_db.rows("select id from ride") == [[some(kept)]]
+  })
+}

@@ -155,9 +155,17 @@ fn list_rides(
   Page { items: page.items.map(ride => ride.scored(history)), next: page.next }
 }
 
-// Someone else's ride gets 404, as if it didn't exist.
-fn delete_ride(owner: MaybeStaff<Text>, edit tx: Tx, id: Uuid) {
-  tx.must_change("delete from {access.own_rides(owner)} where id = {id}")
+// Fails with 404 if there's no such ride, or the viewer may not see it.
+fn find_ride(viewer: MaybeStaff<Text>, edit tx: Tx, id: Uuid) -> Ride {
+  error.found(tx.find<Ride>(access.visible_rides(viewer), id))
+}
+
+fn delete_ride(remover: MaybeStaff<Text>, edit tx: Tx, id: Uuid) {
+  access.check_may_delete(remover, find_ride(remover, edit tx, id).source())
+  match access.writable_rides(remover) {
+    :own(rides) => tx.must_change("delete from {rides} where id = {id}")
+    :anyones(rides) => tx.must_change("delete from {rides} where id = {id}")
+  }
 }
 
 pub fn training_of(viewer: MaybeStaff<Text>, edit tx: Tx, rider: Str) -> Training {

@@ -97,7 +97,7 @@ test "a rider and the coach page through the rider's rides, latest day first" {
   })
 }
 
-test "only its rider deletes a ride, which can then be uploaded again" {
+test "only its rider deletes an uploaded ride, which can then be uploaded again" {
   with_server(() => {
     (ann, file) = (join("ann"), steady_file(60, 200))
     path = "/rides/{upload(ann.client, "2027-03-01", file).text_at("id")}"

@@ -19,6 +19,12 @@ pub data Ride is Row {
   estimate: Estimate? = none,
 }
 
+pub type Source = file | entered
+
+pub fn Ride.source(self) -> Source {
+  if @estimate is none { :file } else { :entered }
+}
+
 fn Ride.intensity(self, threshold: Threshold) -> Intensity? {
   if @estimate is some(estimate) { return estimate }
   scoring.intensity(try @normalized_power, threshold)
@@ -35,8 +41,6 @@ pub type Note = Text
 
 // Notes are kept out of a Ride, so that a ledger doesn't have to fetch them.
 pub data NotedRide is Row { ride: Ride, note: Note? }
-
-pub type Source = file | entered
 
 pub data ScoredRide {
   id: Uuid,
@@ -79,7 +83,7 @@ pub fn NotedRide.scored(self, history: Thresholds) -> ScoredRide {
     threshold,
     intensity: @ride.intensity(threshold),
     stress: @ride.stress(threshold),
-    source: if @ride.estimate is none { :file } else { :entered },
+    source: @ride.source(),
     note: @note,
   }
 }
