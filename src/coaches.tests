@@ -160,6 +160,19 @@ test "the riders that a removed coach added keep their accounts, training and in
   })
 }
 
+test "what a removed coach entered or corrected stays" {
+  with_server(() => {
+    (pat, sam) = (first_coach(), add_coach("sam"))
+    ann = sam.train_ann()
+    id = team.enter(sam.client, ann, team.entry("2027-02-28")).text_at("id")
+    corrected = sam.client.put("/rides/{id}/correction", team.correction("90"))
+
+    before = rows_of_others()
+    expect pat.remove(sam).status() == 204 and rows_of_others() == before
+    expect ann.client.get("{ann.path}/rides").json_at("items.1") == corrected.body
+  })
+}
+
 test "mail that's waiting when a coach is removed still reaches their rider, and not them" {
   with_server(() => {
     (pat, sam) = (first_coach(), add_coach("sam"))

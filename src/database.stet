@@ -69,5 +69,15 @@ pub Migrations is db.Schema {
           where note is not null
         """,
     ),
+    db.step(
+      "add_corrections",
+      """
+        alter table ride
+          add column corrected_stress numeric(6, 2) check (corrected_stress between 0 and 5000),
+          add column correction_note text,
+          add constraint correction_has_note check (
+            (corrected_stress is null) = (correction_note is null))
+        """,
+    ),
   ]
 }

@@ -22,6 +22,7 @@ test "the database refuses a row that breaks a rule" {
 
     expect_refusal("update ride set seconds = 29", :constraint("power_needs_30_samples"))
     expect_refusal("update ride set normalized_power = null", :constraint("power_needs_30_samples"))
+    expect_refusal("update ride set corrected_stress = 1", :constraint("correction_has_note"))
     expect_refusal("update ride set rider_id = 'nobody'", :foreign_key("ride_rider_id_fkey"))
     expect_refusal(
       """

@@ -16,6 +16,7 @@ import server/session_sql
 import ./access { Role }
 import ./accounts
 import ./coaches
+import ./corrections
 import ./database
 import ./entered_rides
 import ./reports
@@ -31,6 +32,7 @@ fn add_routes(edit router: http.Router<Text>, mail_sender: Str) {
   thresholds.add_routes(edit router)
   rides.add_routes(edit router)
   entered_rides.add_routes(edit router)
+  corrections.add_routes(edit router)
   reports.add_routes(edit router)
   router.background(() => accounts.mail_codes(mail_sender))
   router.health("/healthz", () => true)

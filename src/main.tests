@@ -4,8 +4,8 @@ import server/request_search
 import server/scenarios
 import server/test_db
 import ./team {
-  coach, coach_email, coach_password, enter, entry, join, log_in, set_threshold, steady_file,
-  upload, with_server,
+  coach, coach_email, coach_password, correct, enter, entry, join, log_in, set_threshold,
+  steady_file, upload, with_server,
 }
 
 with scenarios
@@ -70,7 +70,8 @@ fn set_up_rider(name: Str) -> Customer {
     _ = set_threshold(rider, day, watts + 50)
   }
 
-  _ = enter(rider.client, rider, entry("2027-02-28", note: "{name} on the spare bike"))
+  entered = enter(rider.client, rider, entry("2027-02-28", note: "{name} on the spare bike"))
+  _ = correct(entered.text_at("id"), "{watts}", "{name} rode harder")
 
   rides = "{rider.path}/rides"
   _ = rider.client.get("{rides}?after={rider.client.get("{rides}?limit=1").text_at("next")}")
@@ -85,6 +86,7 @@ fn set_up_rider(name: Str) -> Customer {
       "/riders/:rider",
       "/riders/:rider/starting-threshold",
       "/riders/:rider/thresholds/:day",
+      "/rides/:id/correction",
     ],
   }
 }

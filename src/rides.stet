@@ -177,8 +177,8 @@ pub fn training_of(viewer: MaybeStaff<Text>, edit tx: Tx, rider: Str) -> Trainin
 
   history = thresholds.of_rider(viewer, edit tx, rider)
   rides = tx.all<Ride>("""
-    select id, day, seconds, normalized_power, estimate from {access.visible_rides(viewer)}
-    where rider_id = {rider}
+    select id, day, seconds, normalized_power, estimate, corrected_stress
+    from {access.visible_rides(viewer)} where rider_id = {rider}
     """)
   Training { rides, history }
 }

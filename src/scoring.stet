@@ -77,5 +77,8 @@ pub fn estimated_stress(seconds: Seconds, estimate: Estimate) -> Stress {
   Hundredths.units(divide(seconds * estimate.units * estimate.units, 360_000))
 }
 
+// What a coach may put in place of a ride's stress.
+pub type CorrectedStress = Hundredths where 0 <= it <= 5_000
+
 // Rounds a half up.
 fn divide(above: Int, below: Int) -> Int { (2 * above + below) / (2 * below) }

@@ -113,3 +113,11 @@ pub fn entry(day: Str, seconds: Int = 3_600, intensity: Str = "1", note: Str = "
 pub fn enter(author: TestClient, rider: Rider, body: Str) -> Reply {
   author.post("{rider.path}/rides", body)
 }
+
+pub fn correction(stress: Str, note: Str = "Meter spike") -> Text {
+  "\{\"stress\":{stress},\"note\":{json.quote(note)}}"
+}
+
+pub fn correct(ride_id: Str, stress: Str, note: Str = "Meter spike") -> Reply {
+  coach().put("/rides/{ride_id}/correction", correction(stress, note))
+}

@@ -1,6 +1,7 @@
 // Each rider's threshold over time, which the coach sets.
 import error
 import json { Json }
+import sql
 import time { Date }
 import server/db { Tx }
 import server/http { MaybeStaff, Staff }
@@ -23,14 +24,25 @@ pub fn add_routes(edit router: http.Router<Text>) {
 
 // Fails with 404 if there's no such rider, or the viewer may not see them.
 pub fn of_rider(viewer: MaybeStaff<Text>, edit tx: Tx, rider: Str) -> Thresholds {
-  starting = error.found(
-    tx.one<Threshold>(
-      "select starting_threshold from {access.visible_riders(viewer)} where id = {rider}"
-    )
-  )
-  changes = tx.all<ThresholdChange>(
-    "select day, watts from {access.visible_changes(viewer)} where rider_id = {rider} order by day"
-  )
+  fetch(access.visible_riders(viewer), access.visible_changes(viewer), edit tx, rider)
+}
+
+// The same, for a route that only a coach may call.
+pub fn for_coach(coach: Staff<Text>, edit tx: Tx, rider: Str) -> Thresholds {
+  (team, changes) = (access.riders_for_coach(coach), access.changes_for_coach(coach))
+  fetch(team.read_only(), changes.read_only(), edit tx, rider)
+}
+
+fn fetch(
+  team: sql.Rows<access.Riders>,
+  dated: sql.Rows<access.ThresholdChanges>,
+  edit tx: Tx,
+  rider: Str,
+) -> Thresholds {
+  starting =
+    error.found(tx.one<Threshold>("select starting_threshold from {team} where id = {rider}"))
+  changes =
+    tx.all<ThresholdChange>("select day, watts from {dated} where rider_id = {rider} order by day")
   Thresholds { starting, changes }
 }
 

@@ -8,7 +8,9 @@ import time { Date }
 import uuid { Uuid }
 import ./ledger { Effort, Entry, Load }
 import ./power { Hundredths, Power }
-import ./scoring { Estimate, Intensity, Seconds, Stress, Threshold, Thresholds, is_nearest }
+import ./scoring {
+  CorrectedStress, Estimate, Intensity, Seconds, Stress, Threshold, Thresholds, is_nearest,
+}
 
 // A ride that was entered has an `estimate` of its intensity, and no power.
 pub data Ride is Row {
@@ -17,6 +19,7 @@ pub data Ride is Row {
   seconds: Seconds,
   normalized_power: Power?,
   estimate: Estimate? = none,
+  corrected_stress: CorrectedStress? = none,
 }
 
 pub type Source = file | entered
@@ -30,9 +33,14 @@ fn Ride.intensity(self, threshold: Threshold) -> Intensity? {
   scoring.intensity(try @normalized_power, threshold)
 }
 
-fn Ride.stress(self, threshold: Threshold) -> Stress? {
+fn Ride.computed_stress(self, threshold: Threshold) -> Stress? {
   if @estimate is some(estimate) { return scoring.estimated_stress(@seconds, estimate) }
   scoring.stress(@seconds, try @normalized_power, threshold)
+}
+
+fn Ride.stress(self, threshold: Threshold) -> Stress? {
+  if @corrected_stress is some(corrected) { return corrected }
+  @computed_stress(threshold)
 }
 
 pub type Note = Text
@@ -40,7 +48,7 @@ pub type Note = Text
     "has to have 1 to 200 characters, and no control character"
 
 // Notes are kept out of a Ride, so that a ledger doesn't have to fetch them.
-pub data NotedRide is Row { ride: Ride, note: Note? }
+pub data NotedRide is Row { ride: Ride, note: Note?, correction_note: Note? }
 
 pub data ScoredRide {
   id: Uuid,
@@ -52,12 +60,15 @@ pub data ScoredRide {
   stress: Stress?,
   source: Source,
   note: Note?,
+  computed_stress: Stress?,
+  correction_note: Note?,
 }
 
 ScoredRide is Json { writes_null = true }
 
 pub fn NotedRide.scored(self, history: Thresholds) -> ScoredRide {
-  claim result.id == @ride.id and result.day == @ride.day and result.note == @note
+  claim result.id == @ride.id and result.day == @ride.day
+  claim result.note == @note and result.correction_note == @correction_note
   claim result.seconds == @ride.seconds and result.normalized_power == @ride.normalized_power
   claim (result.source == :entered) == (@ride.estimate is not none)
 
@@ -66,12 +77,19 @@ pub fn NotedRide.scored(self, history: Thresholds) -> ScoredRide {
   claim result.threshold == history.on(@ride.day)
   claim if @ride.estimate is some(estimate) {
     result.intensity == some(estimate)
-      and result.stress == some(scoring.estimated_stress(@ride.seconds, estimate))
+      and result.computed_stress == some(scoring.estimated_stress(@ride.seconds, estimate))
   } else if @ride.normalized_power is some(watts) {
     result.intensity == some(scoring.intensity(watts, result.threshold))
-      and result.stress == some(scoring.stress(@ride.seconds, watts, result.threshold))
+      and result.computed_stress == some(scoring.stress(@ride.seconds, watts, result.threshold))
   } else {
-    result.intensity is none and result.stress is none
+    result.intensity is none and result.computed_stress is none
+  }
+
+  // A correction takes the place of that stress, and of nothing else.
+  claim if @ride.corrected_stress is some(corrected) {
+    result.stress == some(corrected)
+  } else {
+    result.stress == result.computed_stress
   }
 
   threshold = history.on(@ride.day)
@@ -85,6 +103,8 @@ pub fn NotedRide.scored(self, history: Thresholds) -> ScoredRide {
     stress: @ride.stress(threshold),
     source: @ride.source(),
     note: @note,
+    computed_stress: @ride.computed_stress(threshold),
+    correction_note: @correction_note,
   }
 }
 
@@ -134,7 +154,7 @@ pub fn Training.lines(self, today: Date) -> List<Line> {
   })
 }
 
-// A ride that's too short to have a stress adds nothing.
+// A ride that's too short to have a stress adds nothing, unless it's corrected.
 fn Training.efforts(self) -> List<Effort> {
   @rides.map(ride => Effort { day: ride.day, stress: ride.stress(@history.on(ride.day)) else 0.00 })
 }
@@ -152,6 +172,7 @@ spec fn Training.has_ride_on(self, day_number: Int) -> Bool {
 
 // In hundredths.
 spec fn stress_of(ride: Ride, history: Thresholds) -> Int {
+  if ride.corrected_stress is some(corrected) { return corrected.units }
   if ride.estimate is some(estimate) {
     return scoring.estimated_stress(ride.seconds, estimate).units
   }

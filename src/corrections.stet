@@ -1,0 +1,55 @@
+// A coach overrides a ride's stress. The correction is kept in the ride's row, so it goes with the
+// ride. That doesn't say who made it, so it stays when the coach is removed.
+import error
+import json { Json }
+import sql { Row }
+import uuid { Uuid }
+import server/db { Tx }
+import server/http { Staff }
+import server/verbs { Verbs }
+import ./access
+import ./json_body
+import ./scoring { CorrectedStress }
+import ./thresholds
+import ./training { Note, NotedRide, ScoredRide }
+
+pub fn add_routes(edit router: http.Router<Text>) {
+  router.change("PUT /rides/:id/correction", correct_ride)
+  router.change("DELETE /rides/:id/correction", undo_correction)
+}
+
+data Correction is Json { stress: CorrectedStress, note: Note }
+data Corrected is Row { rider_id: Text, ride: NotedRide }
+
+fn correct_ride(
+  coach: Staff<Text>,
+  edit tx: Tx,
+  id: Uuid,
+  body: http.Later<json.Doc>,
+  new: Correction,
+) -> ScoredRide {
+  // The reply is the row that was saved, scored with its own rider's thresholds.
+  claim if succeeds {
+    any Tx.execute_one<Corrected>(_, _) returned some(saved) {
+      any thresholds.for_coach(_, _, rider) returned fetched {
+        rider == saved.rider_id and result == saved.ride.scored(fetched)
+      }
+    }
+  }
+
+  json_body.check_is_number(body, "stress")
+  corrected = error.found(tx.execute_one<Corrected>("""
+    update {access.rides_for_coach(coach)}
+    set corrected_stress = {new.stress}, correction_note = {new.note}
+    where id = {id} returning *
+    """))
+
+  corrected.ride.scored(thresholds.for_coach(coach, edit tx, corrected.rider_id))
+}
+
+fn undo_correction(coach: Staff<Text>, edit tx: Tx, id: Uuid) {
+  tx.must_change("""
+    update {access.rides_for_coach(coach)} set corrected_stress = null, correction_note = null
+    where id = {id} and corrected_stress is not null
+    """)
+}

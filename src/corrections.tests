@@ -1,0 +1,102 @@
+import server/scenarios { anonymous }
+import server/test_db
+import ./team {
+  coach, correct, correction, enter, entry, join, set_threshold, steady_file, upload, with_server,
+}
+
+with scenarios
+
+test "a correction is the ride's stress whatever the threshold, until it's undone" {
+  with_server(() => {
+    ann = join("ann")
+    id = upload(ann.client, "2027-03-01", steady_file(360, 250)).text_at("id")
+    expect correct(id, "7", "A first guess").status() == 200
+    corrected = correct(id, "8.5", "Meter spike")
+    expect corrected.status() == 200
+      and corrected.body.ends_with(
+        `"normalized_power":250.00,"threshold":250,"intensity":1.000,"stress":8.50,"source":"file",`
+          + `"note":null,"computed_stress":10.00,"correction_note":"Meter spike"}`
+      )
+
+    _ = set_threshold(ann, "2027-03-01", 125)
+    expect ann.client.get("{ann.path}/rides")
+      .json_at("items.0")
+      .ends_with(
+        `"threshold":125,"intensity":2.000,"stress":8.50,"source":"file",`
+          + `"note":null,"computed_stress":40.00,"correction_note":"Meter spike"}`
+      )
+    expect ann.client.get("{ann.path}/ledger").json_at("days.0.stress") == "8.50"
+
+    expect coach().delete("/rides/{id}/correction").status() == 204
+    expect coach().delete("/rides/{id}/correction").status() == 404
+    expect ann.client.get("{ann.path}/rides").json_at("items.0.correction_note") == "null"
+    expect ann.client.get("{ann.path}/ledger").json_at("days.0.stress") == "40.00"
+  })
+}
+
+test "a ride that's sent again keeps its correction, and one that's deleted loses it" {
+  is_entered = each(false, true)
+  with_server(() => {
+    ann = join("ann")
+    id = send_ride(ann, is_entered).text_at("id")
+    corrected = correct(id, "0")
+    expect send_ride(ann, is_entered).text_at("code") == "duplicate_ride"
+    expect ann.client.get("{ann.path}/rides").json_at("items") == "[{corrected.body}]"
+
+    expect ann.client.delete("/rides/{id}").status() == 204
+    expect coach().delete("/rides/{id}/correction").status() == 404
+    again = send_ride(ann, is_entered)
+    expect again.json_at("stress") == "10.00" and again.json_at("correction_note") == "null"
+  })
+}
+
+fn send_ride(rider: team.Rider, is_entered: Bool) -> scenarios.Reply {
+  if is_entered { return enter(rider.client, rider, entry("2027-03-01", 360)) }
+  upload(rider.client, "2027-03-01", steady_file(360, 250))
+}
+
+test "a rider gets 403 whatever the id, and a coach 404 for an unknown ride" {
+  with_server(() => {
+    (ann, bo) = (join("ann"), join("bo"))
+    id = send_ride(ann, true).text_at("id")
+    corrected = correct(id, "5")
+    unknown = ["unknown", "00000000-0000-4000-8000-000000000000"]
+    for asked in [id[..], unknown[0], unknown[1]] {
+      path = "/rides/{asked}/correction"
+      for (client, refusal) in [(ann.client, 403), (bo.client, 403), (anonymous(), 401)] {
+        for body in [correction("1")[..], `{}`] {
+          expect client.put(path, body).status() == refusal
+        }
+
+        expect client.delete(path).status() == refusal
+      }
+    }
+
+    for asked in unknown {
+      expect correct(asked, "1").status() == 404
+      expect coach().delete("/rides/{asked}/correction").status() == 404
+    }
+
+    expect ann.client.get("{ann.path}/rides").json_at("items.0") == corrected.body
+  })
+}
+
+test "a correction with a missing or bad field is refused, and nothing is rounded" {
+  with_server(() => {
+    (pat, id) = (coach(), send_ride(join("ann"), false).text_at("id"))
+    var bodies =
+      ["-0.01", "5000.01", "1.005", "1e99", "null", `"1"`].map(stress => correction(stress))
+    for note in ["", "é".repeat(201)[..], "a\nb", "\u{0}"] { bodies.push(correction("1", note)) }
+    bodies.extend([`{"stress":1}`, `{"note":"a"}`])
+
+    for body in bodies {
+      expect pat.put("/rides/{id}/correction", body).status() == 400
+    }
+
+    expect test_db.rows("select corrected_stress, correction_note from ride") == [[none, none]]
+
+    highest = correct(id, "5000", "🚲".repeat(200))
+    expect highest.json_at("stress") == "5000.00"
+    expect highest.text_at("correction_note") == "🚲".repeat(200)
+  })
+}
