@@ -153,7 +153,7 @@ test "the riders that a removed coach added keep their accounts, training and in
 
     for viewer in [pat.client, kim.client, ann.client] {
       expect viewer.get("{ann.path}/ledger").json_at("days")
-        == `[{"day":"2027-03-01","stress":64.00,"chronic_load":1.52,"acute_load":9.14}]`
+        == `[{"day":"2027-03-01","stress":64.00,"chronic_load":1.52,"acute_load":9.14,"stress_by_hand":0.00}]`
     }
 
     _ = team.accept_invitation("bo", bo_code)

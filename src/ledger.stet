@@ -36,14 +36,22 @@ pub spec fn follows(before: Loads, stress: Stress, after: Loads) -> Bool {
     and after.acute.units == (6 * before.acute.units + 10_000 * stress.units) / 7
 }
 
-// What one ride brings to the ledger.
-pub data Effort { day: Date, stress: Stress }
+// What one ride brings to the ledger. It's by hand if it was entered, corrected or both.
+pub data Effort { day: Date, stress: Stress, is_by_hand: Bool = false }
 
 // The loads are those at the end of the day.
-pub data Entry { day: Date, stress: Stress, loads: Loads }
+pub data Entry { day: Date, stress: Stress, loads: Loads, stress_by_hand: Stress = 0.00 }
 
 spec fn stress_on(efforts: [Effort], day_number: Int) -> Int {
   efforts.sum(effort => if effort.day.day_number() == day_number { effort.stress.units } else { 0 })
+}
+
+spec fn by_hand_on(efforts: [Effort], day_number: Int) -> Int {
+  efforts.sum(effort => if effort.is_by_hand and effort.day.day_number() == day_number {
+    effort.stress.units
+  } else {
+    0
+  })
 }
 
 spec fn has_ride_on(efforts: [Effort], day_number: Int) -> Bool {
@@ -75,6 +83,7 @@ pub fn build(efforts: [Effort], today: Date) -> List<Entry> {
   // A day has the stress of its own rides, each once, and its loads follow from the day before.
   claim every entry in result {
     entry.stress.units == stress_on(efforts, entry.day.day_number())
+      and entry.stress_by_hand.units == by_hand_on(efforts, entry.day.day_number())
   }
 
   claim every at, entry in result { follows(loads_before(result, at), entry.stress, entry.loads) }
@@ -83,17 +92,25 @@ pub fn build(efforts: [Effort], today: Date) -> List<Entry> {
   first = day_numbers.min() else return []
   last = max(day_numbers.max() else return [], today.day_number())
 
+  by_hand = daily_stress(efforts.filter(effort => effort.is_by_hand), first, last - first + 1)
+
   var entries = List<Entry>(), loads = Loads {}
   for at, stress in daily_stress(efforts, first, last - first + 1) {
     invariant entries.size == at and loads == loads_before(entries, at)
     invariant every i, entry in entries {
       entry.day.day_number() == first + i
         and entry.stress.units == stress_on(efforts, first + i)
+        and entry.stress_by_hand.units == by_hand_on(efforts, first + i)
         and follows(loads_before(entries, i), entry.stress, entry.loads)
     }
 
     loads = loads.after(stress)
-    entries.push(Entry { day: Date.from_day_number(first + at), stress, loads })
+    entries.push(Entry {
+      day: Date.from_day_number(first + at),
+      stress,
+      loads,
+      stress_by_hand: by_hand[at],
+    })
   }
 
   entries

@@ -1,8 +1,10 @@
 // Runs the server beside a plain model. This covers what the proofs stop at: what each statement
 // saves and fetches, and how the numbers are written as JSON and CSV.
 import time { Date }
-import server/scenarios { day, kill, start, wait }
-import ./team { Rider, coach, join, set_threshold, steady_file, upload, with_server }
+import server/scenarios { Reply, TestClient, day, kill, start, wait }
+import ./team {
+  Rider, coach, correct, enter, entry, join, set_threshold, steady_file, upload, with_server,
+}
 
 with scenarios
 
@@ -22,9 +24,19 @@ table Length | seconds: Int {
   long       | 300
 }
 
+type Sender = rider | coach
+
+table Fix | hundredths: Int {
+  zero    | 0
+  more    | 12_345
+}
+
 type Action =
   | ride(Who, DayOffset, Length, Level)
-  | delete_oldest(Who)
+  | entered_ride(Who, Sender, DayOffset, Level)
+  | correct_newest(Who, Fix)
+  | undo_newest(Who)
+  | delete_oldest(Who, Sender)
   | set_change(Who, DayOffset, Level)
   | remove_change(Who, DayOffset)
   | correct_starting(Who, Level)
@@ -32,8 +44,17 @@ type Action =
 
 type Actions = List<Action> where it.size <= 12
 
-// Days are counted from the scene's first.
-data ModelRide { id: Text, day: Int, seconds: Int, watts: Int }
+// Days are counted from the scene's first. An entered ride's `level` is its intensity in
+// thousandths, and an uploaded one's is its watts.
+data ModelRide {
+  id: Text = "",
+  day: Int,
+  seconds: Int,
+  level: Int,
+  is_entered: Bool = false,
+  fix: Fix? = none,
+}
+
 data Model { rides: List<ModelRide> = [], starting: Int = 250, changes: Map<Int, Int> = Map() }
 
 fn date(offset: Int) -> Text {
@@ -47,14 +68,25 @@ fn Model.threshold(self, on_day: Int) -> Int {
 }
 
 // A steady ride's normalized power is its own. This is in hundredths.
-fn Model.stress(self, ride: ModelRide) -> Int {
-  if ride.seconds < 30 { return 0 }
-  threshold = @threshold(ride.day)
-  (10_000 * ride.seconds * ride.watts * ride.watts).mul_div(
+fn Model.computed_stress(self, ride: ModelRide) -> Int? {
+  if ride.seconds < 30 { return none }
+  threshold = if ride.is_entered { 1_000 } else { @threshold(ride.day) }
+  (10_000 * ride.seconds * ride.level * ride.level).mul_div(
     1,
     3_600 * threshold * threshold,
     :half_up,
   ) else panic("it's small")
+}
+
+fn Model.stress(self, ride: ModelRide) -> Int? { ride.fix?.hundredths else @computed_stress(ride) }
+
+// Expects `reply` to have added the ride, unless it's there already.
+fn Model.add(edit self, new: ModelRide, reply: Reply) {
+  if @rides.any(ride => ModelRide { ..ride, id: "", fix: none } == new) {
+    expect reply.status() == 409 and reply.text_at("code") == "duplicate_ride"
+  } else {
+    @rides.push(ModelRide { ..new, id: reply.text_at("id") })
+  }
 }
 
 fn two_places(hundredths: Int) -> Text { "{hundredths / 100}.{(hundredths % 100).zero_pad(2)}" }
@@ -63,11 +95,15 @@ fn Model.ledger(self, today: Int) -> List<Text> {
   days = @rides.map(ride => ride.day)
   var rows = List<Text>(), chronic = 0, acute = 0  // in millionths
   for on_day in (days.min() else return [])..=max(days.max() else today, today) {
-    stress = @rides.filter(ride => ride.day == on_day).sum(ride => @stress(ride))
+    rides = @rides.filter(ride => ride.day == on_day)
+    stress = rides.sum(ride => @stress(ride) else 0)
+    by_hand = rides
+      .filter(ride => ride.is_entered or ride.fix is not none)
+      .sum(ride => @stress(ride) else 0)
     chronic = (41 * chronic + 10_000 * stress) / 42
     acute = (6 * acute + 10_000 * stress) / 7
-    shown = [stress, (chronic + 5_000) / 10_000, (acute + 5_000) / 10_000].map(n => two_places(n))
-    rows.push("{date(on_day)},{shown.join(",")}")
+    shown = [stress, (chronic + 5_000) / 10_000, (acute + 5_000) / 10_000, by_hand]
+    rows.push("{date(on_day)},{shown.map(n => two_places(n)).join(",")}")
   }
 
   rows
@@ -76,11 +112,12 @@ fn Model.ledger(self, today: Int) -> List<Text> {
 fn expect_same(rider: Rider, model: Model, today: Int) {
   rows = model.ledger(today)
   sheet = coach().get("{rider.path}/ledger.csv").body
-  expect sheet.lines().join("\n") == (["day,stress,chronic_load,acute_load"] + rows).join("\n")
+  columns = ["stress", "chronic_load", "acute_load", "stress_by_hand"]
+  expect sheet.lines().join("\n") == (["day,{columns.join(",")}"] + rows).join("\n")
 
   own = rider.client.get("{rider.path}/ledger")
   expect rows == List.filled_by(own.int_at("days.size"), at => {
-    numbers = ["stress", "chronic_load", "acute_load"].map(name => own.json_at("days.{at}.{name}"))
+    numbers = columns.map(name => own.json_at("days.{at}.{name}"))
     "{own.text_at("days.{at}.day")},{numbers.join(",")}"
   })
 
@@ -90,9 +127,22 @@ fn expect_same(rider: Rider, model: Model, today: Int) {
     expect listed.text_at("items.{at}.id") == ride.id
     expect listed.int_at("items.{at}.seconds") == ride.seconds
     expect listed.int_at("items.{at}.threshold") == model.threshold(ride.day)
-    stress = if ride.seconds < 30 { "null" } else { two_places(model.stress(ride)) }
-    expect listed.json_at("items.{at}.stress") == stress
+    expect listed.text_at("items.{at}.source") == if ride.is_entered { "entered" } else { "file" }
+    for (name, stress) in [
+      ("stress", model.stress(ride)),
+      ("computed_stress", model.computed_stress(ride)),
+    ] {
+      expect listed.json_at("items.{at}.{name}") == (stress.map(n => two_places(n)) else "null")
+    }
+
+    expect listed.json_at("items.{at}.note") == if ride.is_entered { `"A race"` } else { "null" }
+    expect listed.json_at("items.{at}.correction_note")
+      == (ride.fix.map(fix => "\"{fix.name}\"") else "null")
   }
+}
+
+fn Sender.client(self, rider: Rider) -> TestClient {
+  if self == :rider { rider.client } else { coach() }
 }
 
 fn play(actions: [Action]) {
@@ -104,16 +154,27 @@ fn play(actions: [Action]) {
         :ride(who, offset, length, level) => {
           (seconds, watts) = (length.seconds, level.watts)
           reply = upload(riders[Int(who)].client, date(offset), steady_file(seconds, watts))
-          edit rides = models[Int(who)].rides
-          if rides.any(ride => (ride.day, ride.seconds, ride.watts) == (offset, seconds, watts)) {
-            expect reply.status() == 409
-          } else {
-            rides.push(ModelRide { id: reply.text_at("id"), day: offset, seconds, watts })
-          }
+          models[Int(who)].add(ModelRide { day: offset, seconds, level: watts }, reply)
         }
-        :delete_oldest(who) => if not models[Int(who)].rides.is_empty() {
-          oldest = models[Int(who)].rides.remove(0)
-          expect riders[Int(who)].client.delete("/rides/{oldest.id}").status() == 204
+        :entered_ride(who, sender, offset, level) => {
+          rider = riders[Int(who)]
+          reply = enter(sender.client(rider), rider, entry(date(offset), 300, "0.{level.watts}"))
+          new = ModelRide { day: offset, seconds: 300, level: level.watts, is_entered: true }
+          models[Int(who)].add(new, reply)
+        }
+        :correct_newest(who, fix) => if edit models[Int(who)].rides.last() is some(newest) {
+          expect correct(newest.id, two_places(fix.hundredths), fix.name).status() == 200
+          newest.fix = fix
+        }
+        :undo_newest(who) => if edit models[Int(who)].rides.last() is some(newest) {
+          status = coach().delete("/rides/{newest.id}/correction").status()
+          expect status == if newest.fix.take() is none { 404 } else { 204 }
+        }
+        :delete_oldest(who, sender) => if models[Int(who)].rides.first() is some(oldest) {
+          is_allowed = sender == :rider or oldest.is_entered
+          status = sender.client(riders[Int(who)]).delete("/rides/{oldest.id}").status()
+          expect status == if is_allowed { 204 } else { 403 }
+          if is_allowed { _ = models[Int(who)].rides.remove(0) }
         }
         :set_change(who, offset, level) => {
           expect set_threshold(riders[Int(who)], date(offset), level.watts).status() == 204
@@ -163,8 +224,27 @@ test "each change reaches only its own rider and day" {
     :remove_change(:ann, 1),
     :remove_change(:ann, -1),
     :correct_starting(:ann, :high),
-    :delete_oldest(:ann),
+    :delete_oldest(:ann, :rider),
     :sleep_a_day,
     :sleep_a_day,
+  ])
+}
+
+test "an entry or a correction reaches only its own ride" {
+  play([
+    :entered_ride(:ann, :rider, -1, :high),
+    :correct_newest(:ann, :more),
+    :entered_ride(:bo, :coach, -1, :high),
+    :entered_ride(:ann, :coach, -1, :high),
+    :ride(:ann, -1, :long, :high),
+    :correct_newest(:ann, :more),
+    :ride(:bo, -2, :short, :low),
+    :correct_newest(:bo, :more),
+    :correct_newest(:bo, :zero),
+    :correct_starting(:ann, :low),
+    :undo_newest(:ann),
+    :undo_newest(:ann),
+    :delete_oldest(:ann, :coach),
+    :delete_oldest(:ann, :coach),
   ])
 }

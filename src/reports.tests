@@ -27,11 +27,11 @@ test "the coach exports a rider's ledger, with a row for each day through today"
     expect sheet.header("content-disposition").ends_with("''ledger-ann%40example.com.csv")
     expect sheet.body.starts_with("\u{feff}")  // Excel needs this mark, which `lines` drops.
     expect sheet.body.lines() == [
-      "day,stress,chronic_load,acute_load",
-      "2027-02-26,100.00,2.38,14.29",
-      "2027-02-27,0.00,2.32,12.24",
-      "2027-02-28,50.00,3.46,17.64",
-      "2027-03-01,0.00,3.38,15.12",
+      "day,stress,chronic_load,acute_load,stress_by_hand",
+      "2027-02-26,100.00,2.38,14.29,0.00",
+      "2027-02-27,0.00,2.32,12.24,0.00",
+      "2027-02-28,50.00,3.46,17.64,0.00",
+      "2027-03-01,0.00,3.38,15.12,0.00",
     ]
   })
 }
@@ -41,7 +41,7 @@ test "a rider reads their own ledger, and no other" {
     (ann, bo) = (join("ann"), join("bo"))
     _ = ride_six_minutes(ann, "2027-03-01")
     expect ann.client.get("{ann.path}/ledger").body
-      == `{"days":[{"day":"2027-03-01","stress":10.00,"chronic_load":0.24,"acute_load":1.43}]}`
+      == `{"days":[{"day":"2027-03-01","stress":10.00,"chronic_load":0.24,"acute_load":1.43,"stress_by_hand":0.00}]}`
     expect bo.client.get("{bo.path}/ledger").body == `{"days":[]}` and exported(bo).is_empty()
 
     for route in ["ledger", "ledger.csv"] {
@@ -59,8 +59,10 @@ test "the loads decay on days when nothing is uploaded, even with the server off
     kill()
     wait(day * 2)
     start([])
-    expect exported(ann)
-      == ["2027-03-01,10.00,0.24,1.43", "2027-03-02,0.00,0.23,1.22", "2027-03-03,0.00,0.23,1.05"]
+    expect exported(ann) == [
+      "2027-03-01,10.00,0.24,1.43,0.00", "2027-03-02,0.00,0.23,1.22,0.00",
+      "2027-03-03,0.00,0.23,1.05,0.00",
+    ]
   })
 }
 
@@ -69,9 +71,9 @@ test "a late ride carries into the days after it, and deleting it takes all of t
     ann = join("ann")
     _ = ride_six_minutes(ann, "2027-03-01")
     late = ride_six_minutes(ann, "2027-02-28")
-    expect exported(ann) == ["2027-02-28,10.00,0.24,1.43", "2027-03-01,10.00,0.47,2.65"]
+    expect exported(ann) == ["2027-02-28,10.00,0.24,1.43,0.00", "2027-03-01,10.00,0.47,2.65,0.00"]
     _ = ann.client.delete("/rides/{late}")
-    expect exported(ann) == ["2027-03-01,10.00,0.24,1.43"]
+    expect exported(ann) == ["2027-03-01,10.00,0.24,1.43,0.00"]
   })
 }
 
@@ -80,6 +82,6 @@ test "a new threshold scores rides again from its day on, and leaves the days be
     ann = join("ann")
     for on_day in ["2027-02-28", "2027-03-01"] { _ = ride_six_minutes(ann, on_day) }
     _ = set_threshold(ann, "2027-03-01", 500)
-    expect exported(ann) == ["2027-02-28,10.00,0.24,1.43", "2027-03-01,2.50,0.29,1.58"]
+    expect exported(ann) == ["2027-02-28,10.00,0.24,1.43,0.00", "2027-03-01,2.50,0.29,1.58,0.00"]
   })
 }

@@ -117,6 +117,7 @@ pub data Line is Json, Csv {
   stress: Stress,
   chronic_load: Hundredths,
   acute_load: Hundredths,
+  stress_by_hand: Stress,
 }
 
 pub fn Training.lines(self, today: Date) -> List<Line> {
@@ -138,6 +139,11 @@ pub fn Training.lines(self, today: Date) -> List<Line> {
   // A day has the stress of its own rides, each once.
   claim every line in result { line.stress.units == @stress_on(line.day.day_number()) }
 
+  // Its stress by hand is that of the ones that were entered, corrected or both.
+  claim every line in result {
+    line.stress_by_hand.units == @by_hand_on(line.day.day_number())
+  }
+
   // The chronic column has the 42-day load and the acute one the 7-day load, to a hundredth.
   claim every at, line in result {
     is_nearest(line.chronic_load.units, @load_after(result[0].day, at + 1, 42), 10_000)
@@ -151,12 +157,17 @@ pub fn Training.lines(self, today: Date) -> List<Line> {
     stress: entry.stress,
     chronic_load: rounded(entry.loads.chronic),
     acute_load: rounded(entry.loads.acute),
+    stress_by_hand: entry.stress_by_hand,
   })
 }
 
 // A ride that's too short to have a stress adds nothing, unless it's corrected.
 fn Training.efforts(self) -> List<Effort> {
-  @rides.map(ride => Effort { day: ride.day, stress: ride.stress(@history.on(ride.day)) else 0.00 })
+  @rides.map(ride => Effort {
+    day: ride.day,
+    stress: ride.stress(@history.on(ride.day)) else 0.00,
+    is_by_hand: ride.source() == :entered or ride.corrected_stress is not none,
+  })
 }
 
 fn rounded(load: Load) -> Hundredths {
@@ -183,6 +194,18 @@ spec fn stress_of(ride: Ride, history: Thresholds) -> Int {
 
 spec fn Training.stress_on(self, day_number: Int) -> Int {
   @rides.sum(ride => if ride.day.day_number() == day_number {
+    stress_of(ride, @history)
+  } else {
+    0
+  })
+}
+
+spec fn is_by_hand(ride: Ride) -> Bool {
+  ride.estimate is not none or ride.corrected_stress is not none
+}
+
+spec fn Training.by_hand_on(self, day_number: Int) -> Int {
+  @rides.sum(ride => if is_by_hand(ride) and ride.day.day_number() == day_number {
     stress_of(ride, @history)
   } else {
     0

@@ -60,9 +60,9 @@ def check_longest_history(coach, ann, rider):
     check_quotas_are_apart(coach)
 
     lines = expect(200, call("GET", f"/riders/{rider}/ledger.csv", coach)).splitlines()
-    assert lines[1] == "1980-01-01,6000000000000.00,142857142857.14,857142857142.86", lines[1]
+    assert lines[1] == "1980-01-01,6000000000000.00,142857142857.14,857142857142.86,0.00", lines[1]
     last_day = datetime.date.fromisoformat(lines[-1][:10])
-    assert len(lines) == (last_day - FIRST_DAY).days + 2 and lines[-1].endswith(",0.00,0.00,0.00")
+    assert len(lines) == (last_day - FIRST_DAY).days + 2 and lines[-1].endswith(",0.00,0.00,0.00,0.00")
 
     # The slowest ledger has every threshold before its rides. One ride stays, to keep it long.
     run_sql(f"update ride set day = '{last_day}' where rider_id = '{rider}' and samples_hash <> int4send(1)")
