@@ -39,6 +39,7 @@ test "no reply to another rider depends on my rides or thresholds" {
     for id in [ride.text_at("id"), entered.text_at("id")] {
       _ = bo.client.put("/rides/{id}/correction", correction("1"))
       _ = bo.client.delete("/rides/{id}/correction")
+      _ = team.upload_replacing(bo.client, id, "2027-02-27", file)
       _ = bo.client.delete("/rides/{id}")
     }
 

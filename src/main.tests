@@ -73,6 +73,9 @@ fn set_up_rider(name: Str) -> Customer {
   entered = enter(rider.client, rider, entry("2027-02-28", note: "{name} on the spare bike"))
   _ = correct(entered.text_at("id"), "{watts}", "{name} rode harder")
 
+  spare = enter(rider.client, rider, entry("2027-02-26")).text_at("id")
+  _ = team.upload_replacing(rider.client, spare, "2027-02-26", steady_file(30, watts))
+
   rides = "{rider.path}/rides"
   _ = rider.client.get("{rides}?after={rider.client.get("{rides}?limit=1").text_at("next")}")
 

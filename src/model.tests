@@ -34,6 +34,7 @@ table Fix | hundredths: Int {
 type Action =
   | ride(Who, DayOffset, Length, Level)
   | entered_ride(Who, Sender, DayOffset, Level)
+  | replace_oldest(Who, DayOffset, Level)
   | correct_newest(Who, Fix)
   | undo_newest(Who)
   | delete_oldest(Who, Sender)
@@ -80,9 +81,13 @@ fn Model.computed_stress(self, ride: ModelRide) -> Int? {
 
 fn Model.stress(self, ride: ModelRide) -> Int? { ride.fix?.hundredths else @computed_stress(ride) }
 
+fn Model.has(self, new: ModelRide) -> Bool {
+  @rides.any(ride => ModelRide { ..ride, id: "", fix: none } == new)
+}
+
 // Expects `reply` to have added the ride, unless it's there already.
 fn Model.add(edit self, new: ModelRide, reply: Reply) {
-  if @rides.any(ride => ModelRide { ..ride, id: "", fix: none } == new) {
+  if @has(new) {
     expect reply.status() == 409 and reply.text_at("code") == "duplicate_ride"
   } else {
     @rides.push(ModelRide { ..new, id: reply.text_at("id") })
@@ -162,6 +167,17 @@ fn play(actions: [Action]) {
           new = ModelRide { day: offset, seconds: 300, level: level.watts, is_entered: true }
           models[Int(who)].add(new, reply)
         }
+        :replace_oldest(who, offset, level) => if models[Int(who)].rides.first() is some(oldest) {
+          file = steady_file(300, level.watts)
+          reply = team.upload_replacing(riders[Int(who)].client, oldest.id, date(offset), file)
+          if oldest.is_entered {
+            new = ModelRide { day: offset, seconds: 300, level: level.watts }
+            if not models[Int(who)].has(new) { _ = models[Int(who)].rides.remove(0) }
+            models[Int(who)].add(new, reply)
+          } else {
+            expect reply.status() == 409 and reply.text_at("code") == "not_entered"
+          }
+        }
         :correct_newest(who, fix) => if edit models[Int(who)].rides.last() is some(newest) {
           expect correct(newest.id, two_places(fix.hundredths), fix.name).status() == 200
           newest.fix = fix
@@ -230,7 +246,7 @@ test "each change reaches only its own rider and day" {
   ])
 }
 
-test "an entry or a correction reaches only its own ride" {
+test "an entry, a replacement or a correction reaches only its own ride" {
   play([
     :entered_ride(:ann, :rider, -1, :high),
     :correct_newest(:ann, :more),
@@ -244,6 +260,9 @@ test "an entry or a correction reaches only its own ride" {
     :correct_starting(:ann, :low),
     :undo_newest(:ann),
     :undo_newest(:ann),
+    :replace_oldest(:ann, -1, :high),
+    :replace_oldest(:bo, 1, :high),
+    :replace_oldest(:bo, 1, :low),
     :delete_oldest(:ann, :coach),
     :delete_oldest(:ann, :coach),
   ])

@@ -34,15 +34,18 @@ pub fn add_routes(edit router: http.Router<Text>) {
 
 data Upload { ride: Ride, samples_hash: [u8; 32] }
 
+// `replaces` is as it was sent, so it may not be an id at all.
+data UploadForm { upload: Upload, replaces: Text? }
+
 // This runs before the transaction, so that a large file doesn't hold a database connection.
 fn read_upload(
   _: MaybeStaff<Text>,
   take _key: http.CallKey,
   request: http.Request,
   form: multipart.Form,
-) -> Upload {
+) -> UploadForm {
   // The ride goes on to be saved just as it was worked out.
-  claim if succeeds { analyze returned result }
+  claim if succeeds { analyze returned result.upload }
 
   day_field = form.fields.get("day") else ""
   day = error.check_field("day", Date.parse(day_field), "has to be a date, such as 2027-03-01")
@@ -50,8 +53,9 @@ fn read_upload(
 
   if form.files.size > 1 { fail error.bad_request("send one ride file at a time") }
   file = error.check_field("file", form.file("file")?.content[..], "is needed")
+  replaces = form.fields.get("replaces")
   id = uuid.v4(Random.bytes(16))
-  request.compute(() => analyze(id, day, file))
+  UploadForm { upload: request.compute(() => analyze(id, day, file)), replaces }
 }
 
 fn analyze(id: Uuid, day: Date, file: [u8]) -> Upload {
@@ -94,7 +98,7 @@ fn sample_bytes(recorded: Stream) -> List<u8> {
   bytes
 }
 
-fn add_ride(uploader: MaybeStaff<Text>, edit tx: Tx, upload: Upload) -> Created<ScoredRide> {
+fn add_ride(uploader: MaybeStaff<Text>, edit tx: Tx, form: UploadForm) -> Created<ScoredRide> {
   // The reply is the row that was saved, scored with the uploader's own thresholds.
   claim if succeeds {
     any thresholds.of_rider(_, _, rider) returned fetched {
@@ -105,17 +109,43 @@ fn add_ride(uploader: MaybeStaff<Text>, edit tx: Tx, upload: Upload) -> Created<
     }
   }
 
-  (rides, new) = (access.own_rides(uploader), upload.ride)
+  // The ride that it replaces goes in the same transaction, and otherwise none does.
+  claim if form.replaces is some(id) {
+    if succeeds { remove_replaced(sent_id: id) returned _ }
+  } else {
+    Tx.must_change never called
+  }
+
+  (rides, new) = (access.own_rides(uploader), form.upload.ride)
+
+  // This comes first, so that it makes room. A later refusal rolls it back.
+  if form.replaces is some(id) { remove_replaced(uploader, edit tx, id) }
   check_room(uploader, edit tx, uploader.caller.id)
 
   added = tx.execute_one<NotedRide>("""
     insert into {rides} (id, day, seconds, normalized_power, samples_hash)
-    values ({new.id}, {new.day}, {new.seconds}, {new.normalized_power}, {upload.samples_hash})
+    values ({new.id}, {new.day}, {new.seconds}, {new.normalized_power}, {form.upload.samples_hash})
     on conflict (rider_id, day, samples_hash) do nothing returning *
     """)
     else fail duplicate()
 
   Created(added.scored(thresholds.of_rider(uploader, edit tx, uploader.caller.id)))
+}
+
+fn remove_replaced(uploader: MaybeStaff<Text>, edit tx: Tx, sent_id: Str) {
+  // Nothing is deleted unless the ride that was named is an entered one.
+  claim before Tx.must_change(_, _) {
+    any find_ride(_, _, id) returned found {
+      uuid.parse(sent_id) == some(id) and found.estimate is not none
+    }
+  }
+
+  id = error.found(uuid.parse(sent_id))
+  if find_ride(uploader, edit tx, id).source() != :entered {
+    fail error.conflict("only an entered ride can be replaced", code: "not_entered")
+  }
+
+  tx.must_change("delete from {access.own_rides(uploader)} where id = {id}")
 }
 
 // Fails with 409 unless the rider has room for another ride.

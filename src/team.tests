@@ -105,6 +105,14 @@ pub fn upload(client: TestClient, day: Str, file: Str) -> Reply {
   post_form(client, [:field("day", day), :file("file", "ride.csv", "text/csv", file)])
 }
 
+pub fn upload_replacing(client: TestClient, ride_id: Str, day: Str, file: Str) -> Reply {
+  post_form(client, [
+    :field("day", day),
+    :file("file", "ride.csv", "text/csv", file),
+    :field("replaces", ride_id),
+  ])
+}
+
 // The intensity is JSON, so that a test can choose how it's written.
 pub fn entry(day: Str, seconds: Int = 3_600, intensity: Str = "1", note: Str = "A race") -> Text {
   "\{\"day\":\"{day}\",\"seconds\":{seconds},\"intensity\":{intensity},\"note\":{json.quote(note)}}"
