@@ -163,6 +163,13 @@ pub fn Training.lines(self, today: Date) -> List<Line> {
 
 // A ride that's too short to have a stress adds nothing, unless it's corrected.
 fn Training.efforts(self) -> List<Effort> {
+  claim result.size == @rides.size
+  claim every at, ride in @rides {
+    result[at].day == ride.day
+      and result[at].stress.units == stress_of(ride, @history)
+      and result[at].is_by_hand == is_by_hand(ride)
+  }
+
   @rides.map(ride => Effort {
     day: ride.day,
     stress: ride.stress(@history.on(ride.day)) else 0.00,

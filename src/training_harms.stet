@@ -91,6 +91,7 @@ proof fn same_stress(before: Training, after: Training, day: Date, day_number: I
   require agree_through(before, after, day), day_number <= day.day_number()
 
   claim before.stress_on(day_number) == after.stress_on(day_number)
+  claim before.by_hand_on(day_number) == after.by_hand_on(day_number)
 
   prove every ride in before.rides {
     if ride.day.day_number() == day_number {
@@ -108,4 +109,76 @@ proof fn narrows(changes: [scoring.ThresholdChange], earlier: Date, day: Date) {
 
   claim changes.filter(change => change.day <= day).filter(change => change.day <= earlier)
     == changes.filter(change => change.day <= earlier)
+}
+
+// No threshold changes a stress that was entered or corrected, in the list of rides.
+pub proof fn thresholds_leave_a_ride_by_hand(noted: NotedRide, one: Thresholds, other: Thresholds) {
+  require noted.ride.estimate is not none or noted.ride.corrected_stress is not none
+
+  claim noted.scored(one).stress == noted.scored(other).stress
+}
+
+// Nor does one in the ledger.
+pub proof fn thresholds_leave_stress_by_hand(before: Training, after: Training, today: Date) {
+  require before.rides == after.rides
+
+  claim if before.lines(today) returns was and after.lines(today) returns now {
+    now.size == was.size and every at, line in was {
+      now[at].day == line.day and now[at].stress_by_hand == line.stress_by_hand
+    }
+  }
+}
+
+// A day's stress by hand is a part of its stress.
+pub proof fn stress_by_hand_is_a_part(training: Training, today: Date) {
+  claim if training.lines(today) returns lines {
+    every line in lines { line.stress_by_hand <= line.stress }
+  }
+}
+
+// Making, changing or undoing a correction changes nothing else that's shown of its ride.
+pub proof fn a_correction_leaves_its_ride(
+  noted: NotedRide,
+  history: Thresholds,
+  stress: CorrectedStress?,
+  note: Note?,
+) {
+  spec corrected = NotedRide {
+    ..noted,
+    ride: Ride { ..noted.ride, corrected_stress: stress },
+    correction_note: note,
+  }
+
+  claim if noted.scored(history) returns was and corrected.scored(history) returns now {
+    now == ScoredRide { ..was, stress: now.stress, correction_note: note }
+  }
+}
+
+// In the ledger it adds or drops no day, even at zero. Only its own day's stress moves, and by just
+// as much as its ride's does.
+pub proof fn a_correction_leaves_other_rides(
+  before: Training,
+  after: Training,
+  chosen: Int,
+  today: Date,
+) {
+  require before.history == after.history, 0 <= chosen < before.rides.size == after.rides.size
+  require every at, ride in before.rides {
+    after.rides[at]
+      == if at == chosen {
+        Ride { ..ride, corrected_stress: after.rides[at].corrected_stress }
+      } else {
+        ride
+      }
+  }
+
+  spec change =
+    stress_of(after.rides[chosen], after.history) - stress_of(before.rides[chosen], before.history)
+  claim if before.lines(today) returns was and after.lines(today) returns now {
+    now.size == was.size and every at, line in was {
+      now[at].day == line.day
+        and now[at].stress.units - line.stress.units
+          == if line.day == before.rides[chosen].day { change } else { 0 }
+    }
+  }
 }
