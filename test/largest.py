@@ -5,10 +5,11 @@ import json
 import random
 from concurrent.futures import ThreadPoolExecutor
 
-from team import FIRST_DAY, call, expect, join, run_sql, server, upload
+from team import FIRST_DAY, call, enter, expect, join, run_sql, server, upload
 
 ANN = {"email": "ann@example.com", "password": "ann rides up hills"}
 BO = {"email": "bo@example.com", "password": "bo rides up hills"}
+CY = {"email": "cy@example.com", "password": "cy rides up hills"}
 MAX_SECONDS, MAX_RIDES, MAX_CHANGES = 172_800, 20_000, 1_000
 
 
@@ -39,6 +40,7 @@ def check_quotas_are_apart(coach):
     """A teammate's full quotas don't count against Bo, or his refusal would give them away."""
     bo = join(coach, BO)
     expect(201, upload(bo["token"], "second,watts\n0,1\n"))
+    expect(201, enter(coach, bo["id"], "A race"))
     expect(204, call("PUT", f"/riders/{bo['id']}/thresholds/2000-01-02", coach, {"watts": 20}))
 
 
@@ -57,6 +59,7 @@ def check_longest_history(coach, ann, rider):
     expect(204, call("PUT", f"{thresholds}/2000-01-01", coach, {"watts": 20}))
     expect(201, upload(ann, "second,watts\n" + "".join(f"{at},5000\n" for at in range(MAX_SECONDS))))
     assert "too_many_rides" in expect(409, upload(ann, "second,watts\n0,1\n"))
+    assert "too_many_rides" in expect(409, enter(coach, rider, "One too many"))
     check_quotas_are_apart(coach)
 
     lines = expect(200, call("GET", f"/riders/{rider}/ledger.csv", coach)).splitlines()
@@ -72,8 +75,38 @@ def check_longest_history(coach, ann, rider):
     expect(204, call("DELETE", f"/riders/{rider}", coach))
 
 
+def check_most_by_hand(coach):
+    """Every ride is entered and corrected, with the longest notes, and the last is then replaced."""
+    cy = join(coach, CY)
+    rider, token = cy["id"], cy["token"]
+    run_sql(f"""
+        insert into ride (id, rider_id, day, seconds, estimate, note, corrected_stress, correction_note)
+        select gen_random_uuid(), '{rider}', '{FIRST_DAY}', 60 + n, 2, note, 5000, note
+        from generate_series(1, {MAX_RIDES - 1}) n, repeat(U&'\\+01F6B2', 200) note""")
+
+    rng = random.Random(2)
+    note = "".join(chr(rng.randrange(0x10000, 0x110000)) for _ in range(200))  # It can't be compressed.
+    last = json.loads(expect(201, enter(token, rider, note, seconds=MAX_SECONDS, intensity=2)))
+    assert last["note"] == note and last["stress"] == 19_200, last
+    expect(200, call("PUT", f"/rides/{last['id']}/correction", coach, {"stress": 5000, "note": note}))
+    assert "too_many_rides" in expect(409, enter(token, rider, "One too many"))
+    assert "too_many_rides" in expect(409, upload(token, "second,watts\n0,1\n"))
+
+    def first_line():
+        return expect(200, call("GET", f"/riders/{rider}/ledger.csv", coach)).splitlines()[1]
+
+    assert first_line() == "1980-01-01,100000000.00,2380952.38,14285714.29,100000000.00", first_line()
+    assert len(json.loads(expect(200, call("GET", f"/riders/{rider}/rides", token)))["items"]) == 100
+
+    longest = "second,watts\n" + "".join(f"{at},250\n" for at in range(MAX_SECONDS))
+    expect(201, upload(token, longest, replaces=last["id"]))
+    assert first_line() == "1980-01-01,99999800.00,2380947.62,14285685.71,99995000.00", first_line()
+    assert "too_many_rides" in expect(409, enter(token, rider, "One too many"))
+
+
 with server() as coach:
     ann = join(coach, ANN)
     check_longest_ride(ann["token"])
     check_hostile_files(ann["token"])
     check_longest_history(coach, ann["token"], ann["id"])
+    check_most_by_hand(coach)

@@ -36,13 +36,19 @@ def expect(status, reply):
     return reply[1]
 
 
-def upload(token, text, day=FIRST_DAY):
-    form = (
-        f'--edge\r\nContent-Disposition: form-data; name="day"\r\n\r\n{day}\r\n'
+def upload(token, text, day=FIRST_DAY, replaces=None, copy=0):
+    fields = {"day": day} | ({"replaces": replaces} if replaces else {})
+    form = "".join(f'--edge\r\nContent-Disposition: form-data; name="{name}"\r\n\r\n{value}\r\n' for name, value in fields.items())
+    form += (
         '--edge\r\nContent-Disposition: form-data; name="file"; filename="ride.csv"\r\n\r\n'
         f"{text}\r\n--edge--\r\n"
     )
-    return call("POST", "/rides", token, form.encode(), "multipart/form-data; boundary=edge")
+    return call("POST", "/rides", token, form.encode(), "multipart/form-data; boundary=edge", copy)
+
+
+def enter(token, rider, note, day=FIRST_DAY, seconds=3600, intensity=1, copy=0):
+    ride = {"day": str(day), "seconds": seconds, "intensity": intensity, "note": note}
+    return call("POST", f"/riders/{rider}/rides", token, ride, copy=copy)
 
 
 def wait_for_log(pattern, copy=0):

@@ -1,0 +1,52 @@
+#!/usr/bin/env python3
+"""Replaces entered rides on two copies of the server at once, while a coach corrects them and
+reads the ledger."""
+import datetime
+import json
+from concurrent.futures import ThreadPoolExecutor
+
+from team import call, enter, expect, join, server, upload
+
+ROUNDS = 30
+DAY = datetime.datetime.now(datetime.timezone.utc).date()
+ENTERED, CORRECTED, UPLOADED = 100, 50, [1, 2]  # Each of the rides has its own stress.
+
+
+def stress(coach, rider, copy):
+    days = json.loads(expect(200, call("GET", f"/riders/{rider['id']}/ledger", coach, copy=copy)))["days"]
+    return sum(day["stress"] for day in days)
+
+
+def race(pool, coach, rider):
+    entered = json.loads(expect(201, enter(coach, rider["id"], "A race", DAY)))["id"]
+
+    def replace(copy):
+        text = "second,watts\n" + "".join(f"{at},250\n" for at in range(36 * UPLOADED[copy]))
+        return upload(rider["token"], text, DAY, entered, copy)
+
+    def read_until_done(copy):
+        seen = {stress(coach, rider, copy)}
+        while not all(running.done() for running in uploads):
+            seen.add(stress(coach, rider, copy))
+        return seen
+
+    uploads = [pool.submit(replace, copy) for copy in range(2)]
+    correction = pool.submit(call, "PUT", f"/rides/{entered}/correction", coach, {"stress": CORRECTED, "note": "Easy"})
+    seen = set().union(*pool.map(read_until_done, range(2)))
+
+    replies = [running.result() for running in uploads]
+    statuses = [status for status, _ in replies]
+    assert sorted(statuses) == [201, 404], replies
+    assert correction.result()[0] in (200, 404), correction.result()
+
+    winner = statuses.index(201)
+    assert seen <= {ENTERED, CORRECTED, UPLOADED[winner]}, seen
+    assert stress(coach, rider, 0) == UPLOADED[winner]
+    expect(204, call("DELETE", f"/rides/{json.loads(replies[winner][1])['id']}", rider["token"]))
+
+
+with server() as coach:
+    ann = join(coach, {"email": "ann@example.com", "password": "ann rides up hills"})
+    with server(copy=1), ThreadPoolExecutor(5) as pool:
+        for _ in range(ROUNDS):
+            race(pool, coach, ann)
