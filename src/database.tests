@@ -1,7 +1,7 @@
 // These go round the routes, as a later route with a mistake in it would.
 import error
 import sql
-import server/db { Db }
+import server/db { Db, Schema }
 import server/scenarios
 import server/test_db
 import ./team { enter, entry, join, set_threshold, steady_file, upload, with_server }
@@ -62,5 +62,29 @@ test "the database refuses an entered ride that's there twice, or has part of a 
         """,
       :duplicate("entered_once"),
     )
+  })
+}
+
+test "rides from before any could be entered keep their numbers, and can be corrected" {
+  rows: [Sql] = [
+    "insert into st_member (id, name, stamp) values ('ann', 'ann@example.com', 'a')",
+    "insert into rider values ('ann', 250)",
+    """
+      insert into ride values
+        (gen_random_uuid(), 'ann', '2027-03-01', 3600, 200, 'a'),
+        (gen_random_uuid(), 'ann', '2027-02-28', 29, null, 'b')
+      """,
+  ]
+
+  team.with_old_database(Migrations.steps[..9], rows, () => {
+    listed = team.coach().get("/riders/ann/rides")
+    expect listed.json_at("items.0").ends_with(
+      `"normalized_power":200.00,"threshold":250,"intensity":0.800,"stress":64.00,"source":"file",`
+        + `"note":null,"computed_stress":64.00,"correction_note":null}`
+    )
+
+    expect team.correct(listed.text_at("items.1.id"), "42").status() == 200
+    expect team.coach().get("/riders/ann/ledger.csv").body.lines()[1..]
+      == ["2027-02-28,42.00,1.00,6.00,42.00", "2027-03-01,64.00,2.50,14.29,0.00"]
   })
 }

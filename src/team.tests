@@ -2,6 +2,7 @@
 // and clock. Each scene begins on Monday 2027-03-01.
 import json
 import multipart
+import sql
 import server/db { Schema }
 import server/scenarios {
   Reply, TestClient, anonymous, as_user, becomes_true, checkpoint, last_as_reply,
@@ -14,14 +15,17 @@ import ./main
 pub const coach_email: Str = "coach@example.com"
 pub const coach_password: Str = "a whistle and a stopwatch"
 
-pub fn with_server(scene: fn()) {
+pub fn with_server(scene: fn()) { with_old_database(database.Migrations.steps, [], scene) }
+
+// The database has only had these migrations, and the server runs the rest as it starts.
+pub fn with_old_database(steps: [db.Step], inserts: [Sql], scene: fn()) {
   settings: List<Text> = [
     "COACH_EMAIL={coach_email}",
     "COACH_PASSWORD={coach_password}",
     "SMTP={mail_relay_address("smtp")}",
     "MAIL_FROM=ledger@example.com",
   ]
-  test_db.run(main.main, database.Migrations.steps, settings: settings.map(s => s[..]), scene)
+  test_db.run(main.main, steps, settings: settings.map(s => s[..]), inserts: inserts, scene)
 }
 
 pub fn log_in(email: Str, password: Str) -> Reply {
