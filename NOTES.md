@@ -26,7 +26,7 @@ None.
 - Both loads start at zero before the first ride. They're carried in millionths, rounded down, and a day's row has them as of that day's end.
 - A ride belongs wholly to the `day` that's sent with it. A ride's or a threshold's day can be from 1980 through tomorrow in UTC, since a rider may be ahead of it. The ledger's today is UTC's, and it runs on to a ride that's dated tomorrow.
 - Setting, correcting or deleting a threshold scores the rides that it covers again, including those already uploaded. An entered ride only shows the new `threshold`, and a corrected one keeps the coach's `stress`.
-- An entered ride lasts 60 seconds or more, and its intensity is 0.1 to 2. A corrected stress is 0 to 5,000. More than three decimals in the one, or two in the other, get 400, unless they're only trailing zeros.
+- An entered ride lasts 60 seconds or more, and its intensity is 0.1 to 2. A corrected stress is 0 to 5,000. More than three decimals in the one, or two in the other, get 400, unless they're only trailing zeros. So does a number in quotes.
 - A note has 1 to 200 code points, and no control character (U+0000 to U+001F, or U+007F to U+009F). It's kept as sent, so two notes that differ in case, spaces or how an accent is encoded are different notes.
 - A ride that's corrected to zero stays in the list, and can be the ledger's first. Sending a corrected ride again is still a duplicate, and keeps the correction.
 - An upload with `replaces` is saved under a new id and its own `day`, and the entered ride goes, with any correction. Its refusals come in this order, and change nothing: 400 for the form or the file, 404 if `replaces` isn't one of that rider's rides, 409 `not_entered`, and 409 `duplicate_ride`. A `replaces` that's empty or isn't an id gets that 404, and so does one of two uploads that replace a ride at once.

@@ -1,6 +1,6 @@
 # Cycling training load ledger
 
-An HTTP service on Postgres for one cycling team. Riders upload power files, and it works out each ride's normalized power, intensity and training stress, and each rider's daily chronic and acute load. The coach adds riders by email address, and exports their ledgers as CSV.
+An HTTP service on Postgres for one cycling team. Riders upload power files, and it works out each ride's normalized power, intensity and training stress, and each rider's daily chronic and acute load. A ride that has no file can be entered by hand, and a coach can correct any ride's stress. The coach adds riders by email address, and exports their ledgers as CSV.
 
 ## Running it
 Build it with `stet build`, which writes tmp/main. It needs Postgres 14 or later. This runs it on a development database, and prints mail to the log in place of sending it:
@@ -52,20 +52,26 @@ Bodies are JSON, apart from the upload. Send a login's `token` as a bearer token
 | `PUT /riders/:id/thresholds/:day` | Coach | Takes `watts`, the threshold from that day on. `DELETE` undoes it |
 | `PUT /riders/:id/starting-threshold` | Coach | Takes `watts`, and corrects the threshold before any dated change |
 | `GET /riders/:id/thresholds` | Coach, that rider | Shows the starting threshold and its changes |
-| `POST /rides` | Rider | Takes a multipart form with `day` and `file`, and returns the scored ride |
-| `DELETE /rides/:id` | Its rider | Deletes a ride |
+| `POST /rides` | Rider | Takes a multipart form with `day` and `file`, and returns the scored ride. With `replaces`, the id of one of their entered rides, it takes that ride's place |
+| `POST /riders/:id/rides` | Coach, that rider | Enters a ride that has no file. Takes `day`, `seconds` (60 to 172,800), `intensity` (0.1 to 2) and `note`, and returns the scored ride |
+| `PUT /rides/:id/correction` | Coach | Takes `stress` (0 to 5,000) and `note`, and returns the ride, which now has that stress. `DELETE` undoes it |
+| `DELETE /rides/:id` | Its rider, or a coach if it was entered | Deletes a ride, and its correction |
 | `GET /riders/:id/rides` | Coach, that rider | Lists rides, latest day first. Pass a page's `next` as `?after=` |
-| `GET /riders/:id/ledger`, `…/ledger.csv` | Coach, that rider | Has `day`, `stress`, `chronic_load` and `acute_load` for each day from the first ride through today |
+| `GET /riders/:id/ledger`, `…/ledger.csv` | Coach, that rider | Has `day`, `stress`, `chronic_load`, `acute_load` and `stress_by_hand` for each day from the first ride through today |
 | `GET /healthz` | Anyone | Says that the server is up |
 
 A ride file is CSV with a header. It has the columns `second` and `watts`, both whole numbers, and any others are ignored. Seconds have to rise. A skipped second or an empty `watts` is a dropout.
 
 Intensity is normalized power ÷ threshold, and stress is hours × intensity² × 100. Each day, chronic load moves 1/42 of the way to that day's stress, and acute load 1/7. Some tools use 1 − e^(−1/42) and 1 − e^(−1/7), so their loads differ a little.
 
+A ride's `source` is `file` or `entered`. An entered ride has a `note` and no normalized power, and its stress comes from the intensity that was entered, whatever the threshold. A corrected ride has the coach's `stress` and a `correction_note`, and `computed_stress` is what it would have without them. A day's `stress_by_hand` is the part of its stress that comes from rides that were entered, corrected or both.
+
 ## Limits
 - A ride file has to be CSV in UTF-8, with LF or CR LF line endings. So convert a FIT or TCX file first. A spreadsheet's Latin-1 `°C` is refused even in a column that's ignored.
 - A gap in a file is a dropout, however long it is. So a café stop counts as zero watts, and adds to the duration.
 - Two uploads are the same ride when they have the same rider, samples and `day`. The second gets 409 `duplicate_ride`, even if it's really another session. The same file under another day counts again, so delete a ride that was misdated.
+- Two entered rides are the same when they have the same rider, day, seconds, intensity and note, so give a second one another note. An entered ride never duplicates a file, so a file that's uploaded without `replaces` counts as well as its entered ride.
+- A build from before rides could be entered still starts on the database, but it counts entered rides as rest and ignores corrections.
 - Removing a rider deletes their training for good, and an address can't be changed. So a rider who loses both their password and their mailbox can only be added afresh, with no history.
 - Any coach can remove any other, and it can't be undone. Starting the server with `COACH_EMAIL` set to a removed coach's address doesn't bring them back: it logs a warning and serves as usual. So a coach who returns needs another address. The old one can still be added as a rider.
 
@@ -75,14 +81,20 @@ NOTES.md has the finer rules, and the limits on sizes.
 These are proved for every input on which the code returns:
 - **The file.** Every valid ride file can be read, and no other. Its sample count is its last second − its first second + 1, each reading is on its own second, and every other second is zero watts. An upload's duration, normalized power and hash are those of these samples. The proof starts from the file's bytes, and relies on the CSV library's claims.
 - **Normalized power.** A ride has it exactly when it has 30 samples or more. It's the exact value to the nearest hundredth of a watt, from windows of exactly 30 samples. It's never above the ride's highest sample or below its lowest.
-- **Scores.** A ride is scored from its own duration and power, and the latest threshold that's dated on or before its day. Intensity and stress follow their formulas, correctly rounded, and an hour at the threshold is 100. No threshold changes the ledger before its own day.
+- **Scores.** An uploaded ride is scored from its own duration and power, and the latest threshold that's dated on or before its day. Intensity and stress follow their formulas, correctly rounded, and an hour at the threshold is 100. No threshold changes the ledger before its own day.
+- **Entered rides.** One keeps the intensity that's in its row, and its stress follows the formula, correctly rounded.
+- **Corrections.** A corrected ride has the coach's stress, in the list and the ledger. Making, changing or undoing a correction changes only that stress and its note. In the ledger it adds or drops no day, and only its own day's stress moves, by just as much as the ride's.
+- **Stress by hand.** No threshold changes a stress that was entered or corrected. A day's `stress_by_hand` has each such ride once and no other, and is never more than its stress.
 - **The ledger's days.** It runs from the first ride's day through today in UTC, or through the last ride's day if that's later, and skips none. Each ride that's fetched adds its stress once, on its own day, in whatever order they come.
 - **The loads.** `chronic_load` is the 42-day load and `acute_load` the 7-day one, each to the nearest hundredth of the load that's carried. That stays within 0.000042 of the exact one, however long the ledger is. A day with no rides has no stress, and lowers both carried loads until they're zero.
-- **The handlers.** The ledger and the list of rides are worked out in this way from the rows that were fetched, and so is an upload's reply. The export hands each line of that ledger to the CSV writer once, in order.
+- **The handlers.** The ledger and the list of rides are worked out in this way from the rows that were fetched, and so are the replies to an upload, an entry and a correction. The export hands each line of that ledger to the CSV writer once, in order.
+- **Replacing a ride.** An upload with `replaces` only succeeds after the step that deletes that ride, which only deletes if the row that it read was an entered one.
 - **Removing a coach.** The account that's handed to the accounts library for removal is the one that was asked for. It's never the caller's own, and never one whose role was read as a rider's.
 
 The proofs stop at the form, the SQL and the reply's text. So these are only tested, on the real server and Postgres:
 - That the form's day and file are the ones that are used, that each statement saves and fetches the right rows, and how the numbers are written as JSON and CSV. The server is compared with a plain model of two riders, and is sent generated requests.
+- That a replacement leaves exactly one of the two rides in every ledger, when uploads and reads race on one server or two, and whatever fails. Also the order of its refusals, and that they change nothing.
+- That a correction is saved on its own ride alone, and that undoing it clears it. The limits on what's entered or corrected, and that rides from before those existed keep their numbers.
 - Which line and reason a refused file is given.
 - Who may see and change what. Every route is also run with and without a rider's rides, thresholds and account, and another rider and a stranger have to be sent the same bytes, refusals included. That leaves out how long a reply takes, and logging in with the rider's real password.
 - That a removed coach is shut out of every route and stays out after a restart, that other accounts and all training stay as they were, and that a coach is left when two or three remove each other at once. Two remove each other on two copies of the server too.
@@ -90,5 +102,5 @@ The proofs stop at the form, the SQL and the reply's text. So these are only tes
 - Invitations and password resets, repeated and simultaneous uploads, crashes and removals during an upload, and the largest ride and history. Mail is only tested with a fake relay and the log.
 
 These are checked as the program runs:
-- On every write, the database checks that a ride isn't stored twice for a day, that it has normalized power exactly when it lasts 30 seconds or more, and that a rider has at most one threshold change for a day.
+- On every write, the database checks that a ride isn't stored twice for a day, that it's either uploaded or entered, that it has normalized power exactly when it was uploaded and lasts 30 seconds or more, that a correction has a note, and that a rider has at most one threshold change for a day.
 - An overflow fails the request.
