@@ -51,6 +51,7 @@ pub proof fn later_thresholds_leave_the_past(
   }
 
   if before.lines(today) returns was and after.lines(later) returns now and was.size > 0 {
+    // Both start on the same day, so their lines can be compared by position.
     prove was[0].day == now[0].day
     prove every at in 0..min(was.size, now.size) {
       if was[at].day <= day { now[at] == was[at] }
