@@ -88,11 +88,11 @@ These are proved for every input on which the code returns:
 - **The ledger's days.** It runs from the first ride's day through today in UTC, or through the last ride's day if that's later, and skips none. Each ride that's fetched adds its stress once, on its own day, in whatever order they come.
 - **The loads.** `chronic_load` is the 42-day load and `acute_load` the 7-day one, each to the nearest hundredth of the load that's carried. That stays within 0.000042 of the exact one, however long the ledger is. A day with no rides has no stress, and lowers both carried loads until they're zero.
 - **The handlers.** The ledger and the list of rides are worked out in this way from the rows that were fetched, and so are the replies to an upload, an entry and a correction. The export hands each line of that ledger to the CSV writer once, in order.
-- **Replacing a ride.** An upload with `replaces` only succeeds after the step that deletes that ride, which only deletes if the row that it read was an entered one.
+- **Replacing a ride.** An upload with `replaces` only succeeds if it has sent the statement that deletes a ride, and only sends that if the ride that it read for that id was an entered one.
 - **Removing a coach.** The account that's handed to the accounts library for removal is the one that was asked for. It's never the caller's own, and never one whose role was read as a rider's.
 
 The proofs stop at the form, the SQL and the reply's text. So these are only tested, on the real server and Postgres:
-- That the form's day and file are the ones that are used, that each statement saves and fetches the right rows, and how the numbers are written as JSON and CSV. The server is compared with a plain model of two riders, and is sent generated requests.
+- That the form's day, file and `replaces` are the ones that are used, that each statement saves and fetches the right rows, and how the numbers are written as JSON and CSV. The server is compared with a plain model of two riders, and is sent generated requests.
 - That a replacement leaves exactly one of the two rides in every ledger, when uploads and reads race on one server or two, and whatever fails. Also the order of its refusals, and that they change nothing.
 - That a correction is saved on its own ride alone, and that undoing it clears it. The limits on what's entered or corrected, and that rides from before those existed keep their numbers.
 - Which line and reason a refused file is given.

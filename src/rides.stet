@@ -133,6 +133,8 @@ fn add_ride(uploader: MaybeStaff<Text>, edit tx: Tx, form: UploadForm) -> Create
 }
 
 fn remove_replaced(uploader: MaybeStaff<Text>, edit tx: Tx, sent_id: Str) {
+  claim if succeeds { Tx.must_change called }
+
   // Nothing is deleted unless the ride that was named is an entered one.
   claim before Tx.must_change(_, _) {
     any find_ride(_, _, id) returned found {
