@@ -1,7 +1,7 @@
 # Notes
 
 ## Open questions
-None.
+- **Should a rider be told of a copy that's under another rider?** The ticket says that a copy may be under another rider, and doesn't say who is shown it. Showing it to a rider would break rule 6: it gives away a teammate's id and the day of their ride, and anyone with a file from the shared laptop could learn who else had uploaded it. So only coaches are shown those, and a rider's `copies` has just their own rides. A rider who picks a teammate's file gets no hint of it. To change that, rule 6 needs an exception.
 
 ## Rules that must always hold
 1. Every second of my ride counts once: a dropout is zero watts, and the sample count is the duration.
@@ -17,6 +17,8 @@ None.
 11. When my file replaces an entered ride, every ledger that's read has exactly one of the two.
 12. A correction changes only its own ride's stress, and undoing it gives me the ledger that I'd have had without it.
 13. No threshold changes a stress that was entered or corrected by hand.
+14. When a coach lists a rider's rides, a ride's `copies` is empty only if it has none.
+15. Pointing out a copy changes no ride's stress, and no ledger.
 
 ## Other rules
 - A ride runs from its file's first row through its last, so `second` may start anywhere. A dropout at either end only counts if the file has a row for it.
@@ -30,6 +32,7 @@ None.
 - A note has 1 to 200 code points, and no control character (U+0000 to U+001F, or U+007F to U+009F). It's kept as sent, so two notes that differ in case, spaces or how an accent is encoded are different notes.
 - A ride that's corrected to zero stays in the list, and can be the ledger's first. Sending a corrected ride again is still a duplicate, and keeps the correction.
 - An upload with `replaces` is saved under a new id and its own `day`, and the entered ride goes, with any correction. Its refusals come in this order, and change nothing: 400 for the form or the file, 404 if `replaces` isn't one of that rider's rides, 409 `not_entered`, and 409 `duplicate_ride`. A `replaces` that's empty or isn't an id gets that 404, and so does one of two uploads that replace a ride at once.
+- A ride's `copies` are the first five, by day and then by id, of the other uploaded rides that have its samples and that the caller may see. So a rider gets the first five of their own, however many a teammate has, and a coach may get a different five for the same ride. Ids are compared as their text is.
 - The `idempotency-key` header is ignored.
 - A file with a bad row is refused whole, with 400 `bad_ride_file` and its line. That includes a repeated second and a reading over 5,000 W.
 - A header may have up to 1,000 columns, and can't have the same name twice. Case and surrounding spaces don't matter in `second` and `watts`, and the first column that matches is used.
