@@ -9,6 +9,7 @@ import server/http { Staff }
 import server/verbs { Verbs }
 import ./access
 import ./json_body
+import ./rides
 import ./scoring { CorrectedStress }
 import ./thresholds
 import ./training { Note, NotedRide, ScoredRide }
@@ -32,7 +33,9 @@ fn correct_ride(
   claim if succeeds {
     any Tx.execute_one<Corrected>(_, _) returned some(saved) {
       any thresholds.for_coach(_, _, rider) returned fetched {
-        rider == saved.rider_id and result == saved.ride.scored(fetched)
+        rider == saved.rider_id and any rides.find_candidates(_, _, _) returned candidates {
+          result == saved.ride.scored(fetched, candidates)
+        }
       }
     }
   }
@@ -44,7 +47,9 @@ fn correct_ride(
     where id = {id} returning *
     """))
 
-  corrected.ride.scored(thresholds.for_coach(coach, edit tx, corrected.rider_id))
+  history = thresholds.for_coach(coach, edit tx, corrected.rider_id)
+  everyones = access.rides_for_coach(coach).read_only()
+  corrected.ride.scored(history, rides.find_candidates(everyones, edit tx, [corrected.ride]))
 }
 
 fn undo_correction(coach: Staff<Text>, edit tx: Tx, id: Uuid) {

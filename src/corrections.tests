@@ -15,7 +15,7 @@ test "a correction is the ride's stress whatever the threshold, until it's undon
     expect corrected.status() == 200
       and corrected.body.ends_with(
         `"normalized_power":250.00,"threshold":250,"intensity":1.000,"stress":8.50,"source":"file",`
-          + `"note":null,"computed_stress":10.00,"correction_note":"Meter spike"}`
+          + `"note":null,"computed_stress":10.00,"correction_note":"Meter spike","copies":[]}`
       )
 
     _ = set_threshold(ann, "2027-03-01", 125)
@@ -23,7 +23,7 @@ test "a correction is the ride's stress whatever the threshold, until it's undon
       .json_at("items.0")
       .ends_with(
         `"threshold":125,"intensity":2.000,"stress":8.50,"source":"file",`
-          + `"note":null,"computed_stress":40.00,"correction_note":"Meter spike"}`
+          + `"note":null,"computed_stress":40.00,"correction_note":"Meter spike","copies":[]}`
       )
     expect ann.client.get("{ann.path}/ledger").json_at("days.0.stress") == "8.50"
 

@@ -79,5 +79,20 @@ pub Migrations is db.Schema {
             (corrected_stress is null) = (correction_note is null))
         """,
     ),
+    // A coach looks for copies among everyone's rides, and a rider among their own.
+    db.step(
+      "index_copies",
+      """
+        create index concurrently if not exists copies on ride (samples_hash, day, id)
+          where samples_hash is not null
+        """,
+    ),
+    db.step(
+      "index_own_copies",
+      """
+        create index concurrently if not exists own_copies on ride (rider_id, samples_hash, day, id)
+          where samples_hash is not null
+        """,
+    ),
   ]
 }

@@ -80,7 +80,7 @@ test "rides from before any could be entered keep their numbers, and can be corr
     listed = team.coach().get("/riders/ann/rides")
     expect listed.json_at("items.0").ends_with(
       `"normalized_power":200.00,"threshold":250,"intensity":0.800,"stress":64.00,"source":"file",`
-        + `"note":null,"computed_stress":64.00,"correction_note":null}`
+        + `"note":null,"computed_stress":64.00,"correction_note":null,"copies":[]}`
     )
 
     expect team.correct(listed.text_at("items.1.id"), "42").status() == 200

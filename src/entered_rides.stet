@@ -35,7 +35,7 @@ fn enter_ride(
     any thresholds.of_rider(_, _, asked) returned fetched {
       asked == rider
         and any Tx.execute_one<NotedRide>(_, _) returned some(saved) {
-          result.value == saved.scored(fetched)
+          result.value == saved.scored(fetched, [])
         }
     }
   }
@@ -61,5 +61,5 @@ fn enter_ride(
       """)
   }
 
-  Created((added else fail rides.duplicate()).scored(history))
+  Created((added else fail rides.duplicate()).scored(history, candidates: []))
 }

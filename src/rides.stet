@@ -3,6 +3,7 @@
 import error
 import multipart
 import sha256
+import sql
 import time { Date }
 import uuid { Uuid }
 import server/db { Page, Tx }
@@ -12,6 +13,7 @@ import server/row
 import server/verbs { Verbs }
 import ./access
 import ./calendar
+import ./copies { Candidate }
 import ./power
 import ./ride_file { BadFile }
 import ./stream { Stream }
@@ -104,7 +106,9 @@ fn add_ride(uploader: MaybeStaff<Text>, edit tx: Tx, form: UploadForm) -> Create
     any thresholds.of_rider(_, _, rider) returned fetched {
       rider == uploader.caller.id
         and any Tx.execute_one<NotedRide>(_, _) returned some(saved) {
-          result.value == saved.scored(fetched)
+          any find_candidates(_, _, _) returned candidates {
+            result.value == saved.scored(fetched, candidates)
+          }
         }
     }
   }
@@ -129,7 +133,8 @@ fn add_ride(uploader: MaybeStaff<Text>, edit tx: Tx, form: UploadForm) -> Create
     """)
     else fail duplicate()
 
-  Created(added.scored(thresholds.of_rider(uploader, edit tx, uploader.caller.id)))
+  history = thresholds.of_rider(uploader, edit tx, uploader.caller.id)
+  Created(added.scored(history, find_candidates(access.visible_rides(uploader), edit tx, [added])))
 }
 
 fn remove_replaced(uploader: MaybeStaff<Text>, edit tx: Tx, sent_id: Str) {
@@ -175,16 +180,39 @@ fn list_rides(
     any thresholds.of_rider(_, _, asked) returned fetched {
       asked == rider
         and any Tx.page<NotedRide>(_, _, _, _) returned found {
-          result.items.size == found.items.size
-            and every at, ride in found.items { result.items[at] == ride.scored(fetched) }
+          any find_candidates(_, _, _) returned candidates {
+            result.items.size == found.items.size and every at, ride in found.items {
+              result.items[at] == ride.scored(fetched, candidates)
+            }
+          }
         }
     }
   }
 
   history = thresholds.of_rider(viewer, edit tx, rider)
-  rides = access.visible_rides(viewer).where("rider_id = {rider}")
-  page = tx.page<NotedRide>(rides, "day desc, id desc", paging.page())
-  Page { items: page.items.map(ride => ride.scored(history)), next: page.next }
+  visible = access.visible_rides(viewer)
+  page = tx.page<NotedRide>(visible.where("rider_id = {rider}"), "day desc, id desc", paging.page())
+  candidates = find_candidates(visible, edit tx, page.items)
+  Page { items: page.items.map(ride => ride.scored(history, candidates)), next: page.next }
+}
+
+// Returns the earliest of the `visible` rides that have the samples of one that's `shown`, in the
+// order of a ride's copies. It reads a few rows for each hash, however many rides have it.
+//
+// A rider's `visible` has only their own rides, since a copy would give away a teammate's training.
+pub fn find_candidates(
+  visible: sql.Rows<access.Rides>,
+  edit tx: Tx,
+  shown: [NotedRide],
+) -> List<Candidate> {
+  hashes = shown.filter_map(ride => ride.samples_hash)
+  tx.all<Candidate>("""
+    select earliest.id, earliest.rider_id, earliest.day, wanted.samples_hash
+    from (select distinct unnest({hashes}::bytea[]) as samples_hash) wanted, lateral (
+      select id, rider_id, day from {visible} where ride.samples_hash = wanted.samples_hash
+      order by day, id limit {copies.candidates_needed}) earliest
+    order by earliest.day, earliest.id
+    """)
 }
 
 // Fails with 404 if there's no such ride, or the viewer may not see it.

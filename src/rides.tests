@@ -14,7 +14,7 @@ test "an hour at the threshold has an intensity of 1 and a stress of 100" {
     expect ride.status() == 201 and ride.text_at("day") == "2027-03-01"
     expect ride.body.ends_with(
       `"seconds":3600,"normalized_power":250.00,"threshold":250,"intensity":1.000,"stress":100.00,`
-        + `"source":"file","note":null,"computed_stress":100.00,"correction_note":null}`
+        + `"source":"file","note":null,"computed_stress":100.00,"correction_note":null,"copies":[]}`
     )
   })
 }
@@ -31,7 +31,7 @@ test "a ride of 29 samples is kept, with no power, intensity or stress" {
     ride = upload(join("ann").client, "2027-03-01", steady_file(29, 900))
     expect ride.body.ends_with(
       `"seconds":29,"normalized_power":null,"threshold":250,"intensity":null,"stress":null,`
-        + `"source":"file","note":null,"computed_stress":null,"correction_note":null}`
+        + `"source":"file","note":null,"computed_stress":null,"correction_note":null,"copies":[]}`
     )
   })
 }

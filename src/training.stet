@@ -6,6 +6,7 @@ import json { Json }
 import sql { Row }
 import time { Date }
 import uuid { Uuid }
+import ./copies { Candidate, RideCopy }
 import ./ledger { Effort, Entry, Load }
 import ./power { Hundredths, Power }
 import ./scoring {
@@ -47,8 +48,13 @@ pub type Note = Text
   where 1 <= it.char_count() <= 200 and not it.has_controls(),
     "has to have 1 to 200 characters, and no control character"
 
-// Notes are kept out of a Ride, so that a ledger doesn't have to fetch them.
-pub data NotedRide is Row { ride: Ride, note: Note?, correction_note: Note? }
+// The notes and the hash are kept out of a Ride, so that a ledger doesn't have to fetch them.
+pub data NotedRide is Row {
+  ride: Ride,
+  note: Note?,
+  correction_note: Note?,
+  samples_hash: List<u8>?,
+}
 
 pub data ScoredRide {
   id: Uuid,
@@ -62,11 +68,12 @@ pub data ScoredRide {
   note: Note?,
   computed_stress: Stress?,
   correction_note: Note?,
+  copies: List<RideCopy>,
 }
 
 ScoredRide is Json { writes_null = true }
 
-pub fn NotedRide.scored(self, history: Thresholds) -> ScoredRide {
+pub fn NotedRide.scored(self, history: Thresholds, candidates: [Candidate]) -> ScoredRide {
   claim result.id == @ride.id and result.day == @ride.day
   claim result.note == @note and result.correction_note == @correction_note
   claim result.seconds == @ride.seconds and result.normalized_power == @ride.normalized_power
@@ -105,6 +112,7 @@ pub fn NotedRide.scored(self, history: Thresholds) -> ScoredRide {
     note: @note,
     computed_stress: @ride.computed_stress(threshold),
     correction_note: @correction_note,
+    copies: if @samples_hash is some(hash) { copies.pick(@ride.id, hash, candidates) } else { [] },
   }
 }
 

@@ -113,10 +113,15 @@ proof fn narrows(changes: [scoring.ThresholdChange], earlier: Date, day: Date) {
 }
 
 // No threshold changes a stress that was entered or corrected, in the list of rides.
-pub proof fn thresholds_leave_a_ride_by_hand(noted: NotedRide, one: Thresholds, other: Thresholds) {
+pub proof fn thresholds_leave_a_ride_by_hand(
+  noted: NotedRide,
+  one: Thresholds,
+  other: Thresholds,
+  candidates: [Candidate],
+) {
   require noted.ride.estimate is not none or noted.ride.corrected_stress is not none
 
-  claim noted.scored(one).stress == noted.scored(other).stress
+  claim noted.scored(one, candidates).stress == noted.scored(other, candidates).stress
 }
 
 // Nor does one in the ledger.
@@ -141,6 +146,7 @@ pub proof fn stress_by_hand_is_a_part(training: Training, today: Date) {
 pub proof fn a_correction_leaves_its_ride(
   noted: NotedRide,
   history: Thresholds,
+  candidates: [Candidate],
   stress: CorrectedStress?,
   note: Note?,
 ) {
@@ -150,7 +156,8 @@ pub proof fn a_correction_leaves_its_ride(
     correction_note: note,
   }
 
-  claim if noted.scored(history) returns was and corrected.scored(history) returns now {
+  claim if noted.scored(history, candidates) returns was
+      and corrected.scored(history, candidates) returns now {
     now == ScoredRide { ..was, stress: now.stress, correction_note: note }
   }
 }
