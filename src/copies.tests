@@ -1,4 +1,4 @@
-import server/scenarios { Reply }
+import server/scenarios { Reply, TestClient }
 import ./team { Rider, coach, correct, enter, entry, join, steady_file, upload, with_server }
 
 with scenarios
@@ -25,7 +25,7 @@ fn as_json(rides: [Sent]) -> Text {
 }
 
 // Returns the ride's copies, from the list that `viewer` gets.
-fn listed(viewer: scenarios.TestClient, ride: Sent) -> Text {
+fn listed(viewer: TestClient, ride: Sent) -> Text {
   list = viewer.get("/riders/{ride.rider_id}/rides")
   ids = List.filled_by(list.int_at("items.size"), at => list.text_at("items.{at}.id"))
   list.json_at("items.{ids.find(ride.id) else panic("the ride is listed")}.copies")
@@ -82,4 +82,92 @@ test "each file on a page has its own five copies, though they're on other pages
         == ["[]", as_json(low[..5]), as_json(high[..5])]
     }
   })
+}
+
+// ## The owner's story
+// Each part goes on from the one before.
+test "files from the team's laptop go in under the wrong days and riders" {
+  set_time_limit(5m)
+  with_server(() => {
+    (pat, ann, bo) = (coach(), join("ann"), join("bo"))
+    expect pat.put("{bo.path}/starting-threshold", `{"watts":200}`).status() == 204
+
+    (first, second) = send_twice(pat, ann)
+    rollers = send_lookalikes(pat, ann)
+    expect listed(pat, first) == as_json([second]) and listed(pat, second) == as_json([first])
+
+    send_dropouts(pat, ann)
+    bos = send_as_bo(pat, bo, first, second)
+    clear_up(pat, ann, bos, first, second)
+    five = send_all_week(pat, ann, first)
+
+    replacement = team.upload_replacing(ann.client, rollers, days_ago(0), hour())
+    expect replacement.status() == 201 and replacement.json_at("copies") == five
+  })
+}
+
+fn days_ago(count: Int) -> Text {
+  if count == 0 { "2027-03-01" } else { "2027-02-{29 - count}" }
+}
+
+fn hour() -> Text { steady_file(3_600, 200) }
+
+fn send_twice(pat: TestClient, ann: Rider) -> (Sent, Sent) {
+  first = send(ann, days_ago(1), hour())
+  expect first.reply.json_at("stress") == "64.00" and first.reply.json_at("copies") == "[]"
+  second = send(ann, days_ago(0), hour())
+  expect second.reply.json_at("copies") == as_json([first])
+  expect listed(pat, first) == as_json([second]) and listed(pat, second) == as_json([first])
+  expect pat.get("{ann.path}/ledger").json_at("days.1")
+    == `{"day":"2027-03-01","stress":64.00,"chronic_load":3.01,"acute_load":16.98,"stress_by_hand":0.00}`
+
+  again = upload(ann.client, days_ago(0), hour())
+  expect again.status() == 409 and again.text_at("code") == "duplicate_ride"
+  (first, second)
+}
+
+// Returns the id of today's entered ride.
+fn send_lookalikes(pat: TestClient, ann: Rider) -> Text {
+  near = send(ann, days_ago(0), hour().replace("\n1800,200\n", "\n1800,201\n"))
+  expect near.reply.int_at("seconds") == 3_600
+  expect near.reply.json_at("normalized_power") == "200.00"
+
+  entered =
+    [1, 0].map(ago => Sent.of(ann, enter(pat, ann, entry(days_ago(ago), 3_600, "0.8", "Rollers"))))
+  for ride in entered + [near] {
+    expect ride.reply.json_at("copies") == "[]" and listed(pat, ride) == "[]"
+  }
+
+  entered[1].id
+}
+
+fn send_dropouts(pat: TestClient, ann: Rider) {
+  blank = send(ann, days_ago(3), "second,watts\n0,100\n1,\n2,100\n")
+  skipped = send(ann, days_ago(2), "second,watts\n500,100\n502,100\n")
+  expect listed(pat, blank) == as_json([skipped]) and listed(pat, skipped) == as_json([blank])
+}
+
+fn send_as_bo(pat: TestClient, bo: Rider, first: Sent, second: Sent) -> Sent {
+  bos = send(bo, days_ago(2), hour())
+  expect pat.get("{bo.path}/rides").json_at("items.0.stress") == "100.00"
+  expect listed(pat, bos) == as_json([first, second])
+  expect listed(pat, first) == as_json([bos, second])
+  bos
+}
+
+fn clear_up(pat: TestClient, ann: Rider, bos: Sent, first: Sent, second: Sent) {
+  corrected = correct(bos.id, "0", "Ann's file")
+  expect corrected.status() == 200 and corrected.json_at("copies") == as_json([first, second])
+  expect ann.client.delete("/rides/{second.id}").status() == 204
+  expect listed(pat, bos) == as_json([first])
+  expect pat.delete("/riders/{bos.rider_id}").status() == 204
+  expect listed(pat, first) == "[]"
+}
+
+// Returns the copies of yesterday's hour.
+fn send_all_week(pat: TestClient, ann: Rider, first: Sent) -> Text {
+  earliest_first = List.filled_by(6, at => send(ann, days_ago(2 + at), hour())).reversed()
+  expect listed(pat, first) == as_json(earliest_first[..5])
+  expect listed(pat, earliest_first[0]) == as_json(earliest_first[1..])
+  listed(pat, first)
 }
