@@ -1,3 +1,4 @@
+import tasks
 import server/scenarios { Reply, TestClient }
 import ./team { Rider, coach, correct, enter, entry, join, steady_file, upload, with_server }
 
@@ -80,6 +81,23 @@ test "each file on a page has its own five copies, though they're on other pages
       page = viewer.get("{ann.path}/rides?limit=3")
       expect List.filled_by(3, at => page.json_at("items.{at}.copies"))
         == ["[]", as_json(low[..5]), as_json(high[..5])]
+    }
+  })
+}
+
+test "when a file is sent three times at once, each ride ends up with the other two" {
+  set_time_limit(5m)
+  with_server(() => {
+    (ann, bo, pat) = (join("ann"), join("bo"), coach())
+    rides = simulate(only: [], () => tasks.map_index(3, at => {
+      send(if at == 1 { bo } else { ann }, "2027-02-0{at + 1}")
+    }))
+
+    // Whichever of Ann's was saved second is told of the first.
+    told = rides.map(ride => ride.reply.json_at("copies"))
+    expect told == ["[]", "[]", as_json([rides[0]])] or told == [as_json([rides[2]]), "[]", "[]"]
+    for ride in rides {
+      expect listed(pat, ride) == as_json(rides.filter(other => other.id != ride.id))
     }
   })
 }

@@ -88,3 +88,26 @@ test "rides from before any could be entered keep their numbers, and can be corr
       == ["2027-02-28,42.00,1.00,6.00,42.00", "2027-03-01,64.00,2.50,14.29,0.00"]
   })
 }
+
+test "rides from before copies were pointed out have theirs" {
+  rows: [Sql] = [
+    "insert into st_member (id, name, stamp) values ('ann', 'ann@example.com', 'a')",
+    "insert into rider values ('ann', 250)",
+    // This is the hash that was stored for 100 W, a dropout and 100 W.
+    """
+      insert into ride
+      select gen_random_uuid(), 'ann', day, 3, null, sha256(decode('006400000064', 'hex'))
+      from unnest(array[date '2027-02-27', date '2027-02-28']) day
+      """,
+  ]
+
+  team.with_old_database(Migrations.steps[..11], rows, () => {
+    new = upload(join("bo").client, "2027-03-01", "second,watts\n0,100\n2,100\n").text_at("id")
+    listed = team.coach().get("/riders/ann/rides")
+    for at in 0..2 {
+      expect listed.int_at("items.{at}.copies.size") == 2
+      expect listed.text_at("items.{at}.copies.0.id") == listed.text_at("items.{1 - at}.id")
+      expect listed.text_at("items.{at}.copies.1.id") == new
+    }
+  })
+}

@@ -1,5 +1,6 @@
 // Runs the server beside a plain model. This covers what the proofs stop at: what each statement
 // saves and fetches, and how the numbers are written as JSON and CSV.
+import json
 import time { Date }
 import server/scenarios { Reply, TestClient, day, kill, start, wait }
 import ./team {
@@ -114,6 +115,10 @@ fn Model.ledger(self, today: Int) -> List<Text> {
   rows
 }
 
+fn Model.listed(self) -> List<ModelRide> {
+  @rides.sorted_by(ride => (ride.day, ride.id[..])).reversed()
+}
+
 fn expect_same(rider: Rider, model: Model, today: Int) {
   rows = model.ledger(today)
   sheet = coach().get("{rider.path}/ledger.csv").body
@@ -128,7 +133,7 @@ fn expect_same(rider: Rider, model: Model, today: Int) {
 
   listed = coach().get("{rider.path}/rides")
   expect listed.int_at("items.size") == model.rides.size
-  for at, ride in model.rides.sorted_by(ride => (ride.day, ride.id[..])).reversed() {
+  for at, ride in model.listed() {
     expect listed.text_at("items.{at}.id") == ride.id
     expect listed.int_at("items.{at}.seconds") == ride.seconds
     expect listed.int_at("items.{at}.threshold") == model.threshold(ride.day)
@@ -143,6 +148,35 @@ fn expect_same(rider: Rider, model: Model, today: Int) {
     expect listed.json_at("items.{at}.note") == if ride.is_entered { `"A race"` } else { "null" }
     expect listed.json_at("items.{at}.correction_note")
       == (ride.fix.map(fix => "\"{fix.name}\"") else "null")
+  }
+}
+
+// `owners` are the riders whose rides the viewer may see.
+fn copies_of(ride: ModelRide, owners: [Rider], models: [Model]) -> Text {
+  var found = List<(Int, Text, Text)>()
+  for at, model in models {
+    for other in model.rides {
+      if ride.is_entered or other.is_entered or other.id == ride.id { continue }
+      if other.seconds == ride.seconds and other.level == ride.level {
+        found.push((other.day, other.id, owners[at].path.trim_prefix("/riders/")))
+      }
+    }
+  }
+
+  items = found.sorted().first_items(5).map(((on_day, id, rider_id)) => {
+    json.object().put("id", id).put("rider_id", rider_id).put("day", date(on_day)).finish()
+  })
+
+  "[{items.join(",")}]"
+}
+
+fn expect_same_copies(riders: [Rider], models: [Model]) {
+  for who, rider in riders {
+    (own, coachs) = (rider.client.get("{rider.path}/rides"), coach().get("{rider.path}/rides"))
+    for at, ride in models[who].listed() {
+      expect own.json_at("items.{at}.copies") == copies_of(ride, [rider], [models[who]])
+      expect coachs.json_at("items.{at}.copies") == copies_of(ride, riders, models)
+    }
   }
 }
 
@@ -215,6 +249,7 @@ fn play(actions: [Action]) {
       }
 
       for at, rider in riders { expect_same(rider, models[at], today) }
+      expect_same_copies(riders, models)
     }
   })
 }
@@ -265,5 +300,24 @@ test "an entry, a replacement or a correction reaches only its own ride" {
     :replace_oldest(:bo, 1, :low),
     :delete_oldest(:ann, :coach),
     :delete_oldest(:ann, :coach),
+  ])
+}
+
+test "copies follow each upload, replacement, correction and deletion, and change no ledger" {
+  set_time_limit(5m)
+  play([
+    :entered_ride(:bo, :rider, 0, :low),
+    :ride(:ann, 1, :long, :low),
+    :ride(:ann, -2, :long, :low),
+    :ride(:bo, 0, :long, :low),
+    :ride(:ann, 0, :long, :low),
+    :ride(:bo, -1, :long, :low),
+    :ride(:ann, -1, :long, :low),
+    :replace_oldest(:bo, -2, :low),
+    :correct_newest(:bo, :zero),
+    :ride(:bo, 1, :short, :low),
+    :ride(:ann, 1, :short, :low),
+    :delete_oldest(:bo, :rider),
+    :delete_oldest(:ann, :rider),
   ])
 }
