@@ -40,6 +40,11 @@ fn correct_ride(
     }
   }
 
+  // The copies that are looked for are that row's.
+  claim before rides.find_candidates(_, _, shown) {
+    any Tx.execute_one<Corrected>(_, _) returned some(saved) { shown == [saved.ride] }
+  }
+
   json_body.check_is_number(body, "stress")
   corrected = error.found(tx.execute_one<Corrected>("""
     update {access.rides_for_coach(coach)}

@@ -113,6 +113,12 @@ fn add_ride(uploader: MaybeStaff<Text>, edit tx: Tx, form: UploadForm) -> Create
     }
   }
 
+  // Its copies are looked for among the rides that the uploader may see, and no others.
+  claim before find_candidates(among, _, shown) {
+    access.visible_rides(uploader) returned among
+      and any Tx.execute_one<NotedRide>(_, _) returned some(saved) { shown == [saved] }
+  }
+
   // The ride that it replaces goes in the same transaction, and otherwise none does.
   claim if form.replaces is some(id) {
     if succeeds { remove_replaced(sent_id: id) returned _ }
@@ -189,6 +195,12 @@ fn list_rides(
     }
   }
 
+  // Their copies are looked for among all the rides that the viewer may see, and no others.
+  claim before find_candidates(among, _, shown) {
+    access.visible_rides(viewer) returned among
+      and any Tx.page<NotedRide>(_, _, _, _) returned found { shown == found.items }
+  }
+
   history = thresholds.of_rider(viewer, edit tx, rider)
   visible = access.visible_rides(viewer)
   page = tx.page<NotedRide>(visible.where("rider_id = {rider}"), "day desc, id desc", paging.page())
@@ -197,7 +209,7 @@ fn list_rides(
 }
 
 // Returns the earliest of the `visible` rides that have the samples of one that's `shown`, in the
-// order of a ride's copies. It reads a few rows for each hash, however many rides have it.
+// order of a ride's copies. It asks for a few rows for each hash, however many rides have it.
 //
 // A rider's `visible` has only their own rides, since a copy would give away a teammate's training.
 pub fn find_candidates(
@@ -205,6 +217,8 @@ pub fn find_candidates(
   edit tx: Tx,
   shown: [NotedRide],
 ) -> List<Candidate> {
+  claim if succeeds { Tx.all<Candidate> returned result }
+
   hashes = shown.filter_map(ride => ride.samples_hash)
   tx.all<Candidate>("""
     select earliest.id, earliest.rider_id, earliest.day, wanted.samples_hash

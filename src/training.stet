@@ -99,6 +99,13 @@ pub fn NotedRide.scored(self, history: Thresholds, candidates: [Candidate]) -> S
     result.stress == result.computed_stress
   }
 
+  // Its copies are picked by its own id and hash. An entered ride has no hash.
+  claim if @samples_hash is some(hash) {
+    result.copies == copies.pick(@ride.id, hash, candidates)
+  } else {
+    result.copies.is_empty()
+  }
+
   threshold = history.on(@ride.day)
   ScoredRide {
     id: @ride.id,

@@ -190,3 +190,15 @@ pub proof fn a_correction_leaves_other_rides(
     }
   }
 }
+
+// Whatever copies a ride has, nothing else that's shown of it changes.
+pub proof fn copies_leave_their_ride(
+  noted: NotedRide,
+  history: Thresholds,
+  candidates: [Candidate],
+) {
+  claim if noted.scored(history, []) returns alone
+      and noted.scored(history, candidates) returns now {
+    now == ScoredRide { ..alone, copies: now.copies }
+  }
+}
