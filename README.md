@@ -66,10 +66,12 @@ Intensity is normalized power ÷ threshold, and stress is hours × intensity² �
 
 A ride's `source` is `file` or `entered`. An entered ride has a `note` and no normalized power, and its stress comes from the intensity that was entered, whatever the threshold. A corrected ride has the coach's `stress` and a `correction_note`, and `computed_stress` is what it would have without them. A day's `stress_by_hand` is the part of its stress that comes from rides that were entered, corrected or both.
 
+A ride's `copies` points out other uploaded rides with exactly the same samples, each as its `id`, `rider_id` and `day`. It has the first five, by day and then by id. A coach is shown copies under any rider, and a rider only their own, since riders can't see each other's training. An entered ride has no copies, and is never one. A copy still counts in the ledger until it's deleted or corrected.
+
 ## Limits
 - A ride file has to be CSV in UTF-8, with LF or CR LF line endings. So convert a FIT or TCX file first. A spreadsheet's Latin-1 `°C` is refused even in a column that's ignored.
 - A gap in a file is a dropout, however long it is. So a café stop counts as zero watts, and adds to the duration.
-- Two uploads are the same ride when they have the same rider, samples and `day`. The second gets 409 `duplicate_ride`, even if it's really another session. The same file under another day counts again, so delete a ride that was misdated.
+- Two uploads are the same ride when they have the same rider, samples and `day`. The second gets 409 `duplicate_ride`, even if it's really another session. The same file under another day counts again, and shows in `copies`, so delete a ride that was misdated.
 - Two entered rides are the same when they have the same rider, day, seconds, intensity and note, so give a second one another note. An entered ride never duplicates a file, so a file that's uploaded without `replaces` counts as well as its entered ride.
 - A build from before rides could be entered still starts on the database, but it counts entered rides as rest and ignores corrections.
 - Removing a rider deletes their training for good, and an address can't be changed. So a rider who loses both their password and their mailbox can only be added afresh, with no history.
@@ -85,6 +87,7 @@ These are proved for every input on which the code returns:
 - **Entered rides.** One keeps the intensity that's in its row, and its stress follows the formula, correctly rounded.
 - **Corrections.** A corrected ride has the coach's stress, in the list and the ledger. Making, changing or undoing a correction changes only that stress and its note. In the ledger it adds or drops no day, and only its own day's stress moves, by just as much as the ride's.
 - **Stress by hand.** No threshold changes a stress that was entered or corrected. A day's `stress_by_hand` has each such ride once and no other, and is never more than its stress.
+- **Copies.** A ride's `copies` are the first five of the rides that were fetched for it that have its hash and another id, so it's only empty if none of them does. They change nothing else that's shown of the ride. Fetching the right rides, in the right order, is only tested.
 - **The ledger's days.** It runs from the first ride's day through today in UTC, or through the last ride's day if that's later, and skips none. Each ride that's fetched adds its stress once, on its own day, in whatever order they come.
 - **The loads.** `chronic_load` is the 42-day load and `acute_load` the 7-day one, each to the nearest hundredth of the load that's carried. That stays within 0.000042 of the exact one, however long the ledger is. A day with no rides has no stress, and lowers both carried loads until they're zero.
 - **The handlers.** The ledger and the list of rides are worked out in this way from the rows that were fetched, and so are the replies to an upload, an entry and a correction. The export hands each line of that ledger to the CSV writer once, in order.
@@ -95,6 +98,7 @@ The proofs stop at the form, the SQL and the reply's text. So these are only tes
 - That the form's day, file and `replaces` are the ones that are used, that each statement saves and fetches the right rows, and how the numbers are written as JSON and CSV. The server is compared with a plain model of two riders, and is sent generated requests.
 - That a replacement leaves exactly one of the two rides in every ledger, when uploads and reads race on one server or two, and whatever fails. Also the order of its refusals, and that they change nothing.
 - That a correction is saved on its own ride alone, and that undoing it clears it. The limits on what's entered or corrected, and that rides from before those existed keep their numbers.
+- That a coach is shown copies under every rider and a rider only their own, in order and up to date, and that they change no ledger. Also that rides from before have theirs, and that a list is quick when its rides have 30,000 copies.
 - Which line and reason a refused file is given.
 - Who may see and change what. Every route is also run with and without a rider's rides, thresholds and account, and another rider and a stranger have to be sent the same bytes, refusals included. That leaves out how long a reply takes, and logging in with the rider's real password.
 - That a removed coach is shut out of every route and stays out after a restart, that other accounts and all training stay as they were, and that a coach is left when two or three remove each other at once. Two remove each other on two copies of the server too.
