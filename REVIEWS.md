@@ -1,0 +1,29 @@
+# Reviews
+
+## 2027-01-07, at 386aec1
+**No bug was found.** No request got a 5xx, and nothing panicked.
+
+### What was tried
+All of it was on the built server and Postgres.
+- **Answers.** 3,000 random uploads, entries, replacements, corrections, deletions and threshold changes for three riders, against a separate model. Every score, `copies`, page, ledger and export that was compared agreed with it.
+- **Odd input.** Rides of 29 and 30 samples and of 48 hours, and files that are cut short, doubled, oddly encoded or look like the form's boundary. Forms that are cut short or repeat a field. The edges of days, numbers, notes and paging, and addresses outside ASCII.
+- **Strangers and accounts.** A teammate and a stranger on a rider's routes. Invitations sent again, used and replaced codes, sessions after a reset, and a removed coach on a second server and after a restart.
+- **Callers at once.** Up to 50 writers, one file or replacement sent 20 times, a rider removed during uploads, and races for the last of the 20,000 rides and 1,000 thresholds.
+- **Restarts.** A kill during 300 replacements lost no answered upload, and left one ride of each pair. The upgrade that adds the indexes worked with two servers starting at once, and after being killed partway.
+- **Size.** Files of nearly 20 MB took under 0.4 s, and 100 at once under `STET_MEMORY=1G` peaked under 400 MB. The ledger of 20,000 of the hardest rides and 1,000 thresholds, from 1980 on, took 0.3 s. Among 380,000 rides, half of them one file, a page took 8 to 15 ms.
+
+Mail was only tried with the log and a relay that was down.
+
+### For the owner to decide
+These follow README.md or NOTES.md, but could hurt a user. The likeliest harm is first. The rider's threshold is 250, and "the ride" is two hours at 200 W, whose stress is 128.00.
+
+1. **A gap in a file changes its stress, with no warning.** The ride with an hour's stop in the middle gets 156.47. With one stray row, `86399,`, at its end it gets 442.77. From a meter that writes every other second it gets 32.00. The spec says that dropouts are zero watts, but no reply says how much of a ride was dropouts. Should one?
+2. **A file that's cut short counts as another ride.** The ride cut off after `3600,2` is accepted, at 64.02. With the whole file on the same day, the ledger has 192.02, and neither is the other's copy.
+3. **A rider can get rid of a coach's correction.** The coach corrects an hour at 200 W to 0, and the rider deletes it and uploads it again. It's back at 64.00, and nothing shows that it was corrected. Should only a coach delete a corrected ride?
+4. **A file that's sent without `replaces` counts as well as its entered ride.** The reply gives no hint that the day already has an entered ride of the same length.
+5. **A rider who uploads a teammate's file gets no hint.** Their `copies` is empty, and the coach's isn't. This is the open question in NOTES.md.
+6. **A second session with the same samples on one day is refused,** with 409 `duplicate_ride`. A trainer that holds a steady power can produce that. The rider has to enter it by hand.
+7. **Anyone can get in the way of a password reset.** Once a junior's code is ten minutes old, a stranger's `/forgot` ends it and mails another. After 60 requests from one IP address, even for an unknown rider, everyone who shares it gets 429.
+8. **The coach can't tell that an invitation wasn't sent.** With the relay down, adding a rider gets 201, and the roster shows only `has_joined: false`. The failures are in the log.
+9. **A removal can't be undone.** One request deletes all of a rider's training. That's also the only way to change their address.
+10. **Going back to an old build gives wrong ledgers.** The build at e8f0791 serves today's database, and only logs that it lacks some migrations. It showed a day's stress of 74.00 as 64.00, leaving out an entered ride.
