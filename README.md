@@ -80,22 +80,24 @@ A ride's `copies` points out other uploaded rides with exactly the same samples,
 NOTES.md has the finer rules, and the limits on sizes.
 
 ## What's proved, and what's tested
-These are proved for every input on which the code returns:
-- **The file.** Every valid ride file can be read, and no other. Its sample count is its last second − its first second + 1, each reading is on its own second, and every other second is zero watts. An upload's duration, normalized power and hash are those of these samples. The proof starts from the file's bytes, and relies on the CSV library's claims.
-- **Normalized power.** A ride has it exactly when it has 30 samples or more. It's the exact value to the nearest hundredth of a watt, from windows of exactly 30 samples. It's never above the ride's highest sample or below its lowest.
-- **Scores.** An uploaded ride is scored from its own duration and power, and the latest threshold that's dated on or before its day. Intensity and stress follow their formulas, correctly rounded, and an hour at the threshold is 100. No threshold changes the ledger before its own day.
-- **Entered rides.** One keeps the intensity that's in its row, and its stress follows the formula, correctly rounded.
-- **Corrections.** A corrected ride has the coach's stress, in the list and the ledger. Making, changing or undoing a correction changes only that stress and its note. In the ledger it adds or drops no day, and only its own day's stress moves, by just as much as the ride's.
-- **Stress by hand.** No threshold changes a stress that was entered or corrected. A day's `stress_by_hand` has each such ride once and no other, and is never more than its stress.
-- **Copies.** A ride's `copies` are the first five of the rides that were fetched for it that have its hash and another id, so it's only empty if none of them does. They change nothing else that's shown of the ride. Fetching the right rides, in the right order, is only tested.
-- **The ledger's days.** It runs from the first ride's day through today in UTC, or through the last ride's day if that's later, and skips none. Each ride that's fetched adds its stress once, on its own day, in whatever order they come.
-- **The loads.** `chronic_load` is the 42-day load and `acute_load` the 7-day one, each to the nearest hundredth of the load that's carried. That stays within 0.000042 of the exact one, however long the ledger is. A day with no rides has no stress, and lowers both carried loads until they're zero.
-- **The handlers.** The ledger and the list of rides are worked out in this way from the rows that were fetched, and so are the replies to an upload, an entry and a correction. The export hands each line of that ledger to the CSV writer once, in order.
-- **Replacing a ride.** An upload with `replaces` only succeeds if it has sent the statement that deletes a ride, and only sends that if the ride that it read for that id was an entered one.
-- **Removing a coach.** The account that's handed to the accounts library for removal is the one that was asked for. It's never the caller's own, and never one whose role was read as a rider's.
+The proofs cover how the numbers are worked out, from a file's bytes or from the rides and thresholds that were read from the database. They don't cover saving or reading the right ones, or who may see them, and they don't rule out a good request being refused. All of that is only tested.
 
-The proofs stop at the form, the SQL and the reply's text. So these are only tested, on the real server and Postgres:
-- That the form's day, file and `replaces` are the ones that are used, that each statement saves and fetches the right rows, and how the numbers are written as JSON and CSV. The server is compared with a plain model of two riders, and is sent generated requests.
+These are proved:
+- **The file.** The reader accepts every valid ride file, and no other. A ride has one sample for each second from its first row through its last. Each reading is on its own second, and every other second is zero watts. An upload's duration, normalized power and hash come from those samples. This relies on the CSV library's claims.
+- **Normalized power.** An uploaded ride has it exactly when it has 30 samples or more. It's the exact value to the nearest hundredth of a watt, from windows of exactly 30 samples. It's never above the ride's highest sample or below its lowest.
+- **Scores.** An uploaded ride is scored against the latest threshold that's dated on or before its day, or else the starting one. Its intensity and stress follow their formulas, correctly rounded, from its duration and the rounded normalized power that's shown. An hour at the threshold is 100. A dated threshold never changes the ledger before its own day.
+- **Entered rides.** An entered ride shows the intensity that was saved for it, and its stress follows the formula, correctly rounded.
+- **Corrections.** A corrected ride has the stress that was saved as its correction, in the list and the ledger. Nothing else that's shown of the ride depends on the correction, apart from `correction_note`. In the ledger, a correction adds or drops no day. It moves its own day's stress by just as much as the ride's, and no other day's. The loads follow from the new stress.
+- **Stress by hand.** No threshold changes a stress that was entered or corrected. A day's `stress_by_hand` counts each of its entered or corrected rides once, and no other ride, and is never more than the day's stress.
+- **Copies.** Of the rides that the database finds for it, a ride's `copies` are the first five others that have the same hash of their samples. So it's only empty if no copy was found. Copies change nothing else that's shown of the ride. Finding them, earliest first, is only tested.
+- **The ledger's days.** It runs from the first ride's day through today in UTC, or through the last ride's day if that's later, and skips none. Each ride adds its stress once, on its own day.
+- **The loads.** `chronic_load` is the 42-day load and `acute_load` the 7-day one. Rounding never builds up: however long the ledger is, each is within 0.000042 of the exact load before it's rounded to hundredths to be shown. A day with no rides has no stress and lowers both loads until they're zero, though the fall may be too small to show.
+- **The replies.** The ledger, each ride in the list, and the replies to an upload, an entry and a correction are all worked out by these rules. The export gives the CSV writer each day of that ledger once, in order.
+- **Replacing a ride.** An upload with `replaces` is refused unless the ride that's found for that id is an entered one. That this ride is then deleted, and no other, is only tested.
+- **Removing a coach.** The accounts library is only told to remove the account that was asked for, and never the caller's own or a rider's.
+
+These are only tested, on the real server and Postgres:
+- That the day, file and other values that were sent are the ones that are saved, and that the right rider's rides and thresholds are read back, all of them. Also the order and paging of the list, and how the numbers are written as JSON and CSV. The server is compared with a plain model of two riders, and is sent generated requests.
 - That a replacement leaves exactly one of the two rides in every ledger, when uploads and reads race on one server or two, and whatever fails. Also the order of its refusals, and that they change nothing.
 - That a correction is saved on its own ride alone, and that undoing it clears it. The limits on what's entered or corrected, and that rides from before those existed keep their numbers.
 - That a coach is shown copies under every rider and a rider only their own, in order and up to date, and that they change no ledger. Also that rides from before have theirs, and that a list is quick when its rides have 30,000 copies.
