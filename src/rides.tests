@@ -234,3 +234,23 @@ test "exactly one of the two rides is left, whatever fails during a replacement"
     expect again == (if left == "1.00" { 404 } else { 201 }) and stress_today(ann) == "1.00"
   })
 }
+
+test "a file with no power is refused, and leaves the ride that it was sent to replace" {
+  with_server(() => {
+    ann = join("ann")
+    entered = enter_race(ann)
+    no_readings = steady_file(3_600, 0).replace(",0\n", ",\n")
+    for file in [no_readings, steady_file(3_600, 0), steady_file(1, 0), steady_file(0, 0)] {
+      for refusal in [
+        upload_replacing(ann.client, entered, "2027-03-01", file),
+        upload(ann.client, "2027-03-01", file),
+      ] {
+        expect refusal.status() == 400 and refusal.text_at("code") == "bad_ride_file"
+        expect refusal.contains("no power") and refusal.contains("entered by hand")
+      }
+    }
+
+    expect test_db.rows("select id from ride") == [[some(entered)]]
+    expect stress_today(ann) == "100.00"
+  })
+}
