@@ -25,6 +25,9 @@ pub fn read(bytes: [u8]) -> Stream {
   // The samples are those of all of the file's rows, with zero at every other second.
   claim if succeeds { result.is_made_of(readings_in(bytes)) }
 
+  // No file is taken for a ride unless the meter recorded some power.
+  claim if succeeds { any watts in result.samples { watts > 0 } }
+
   text = bytes.utf8() else fail BadFile { line: line_of_bad_byte(bytes), problem: :not_csv }
   read_rows(text) catch csv.ParseError(e) { fail BadFile { line: e.line, problem: :not_csv } }
 }
