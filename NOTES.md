@@ -34,7 +34,7 @@
 - An upload with `replaces` is saved under a new id and its own `day`, and the entered ride goes, with any correction. Its refusals come in this order, and change nothing: 400 for the form or the file, 404 if `replaces` isn't one of that rider's rides, 409 `not_entered`, and 409 `duplicate_ride`. A `replaces` that's empty or isn't an id gets that 404, and so does one of two uploads that replace a ride at once.
 - A ride's `copies` are the first five, by day and then by id, of the other uploaded rides that have its samples and that the caller may see. So a rider gets the first five of their own, however many a teammate has, and a coach may get a different five for the same ride. Ids are compared as their text is.
 - The `idempotency-key` header is ignored.
-- A file with a bad row is refused whole, with 400 `bad_ride_file` and its line. That includes a repeated second and a reading over 5,000 W.
+- A file with a bad row is refused whole, with 400 `bad_ride_file` and its line. That includes a repeated second and a reading over 5,000 W. A file with no power is only refused for that if no row is bad, and is given no line. Rides with no power that are already stored stay, at 0.00.
 - A header may have up to 1,000 columns, and can't have the same name twice. Case and surrounding spaces don't matter in `second` and `watts`, and the first column that matches is used.
 - Neither the file nor its samples are kept, only the ride's duration, its normalized power and a hash.
 - A ride lasts at most 48 hours, an upload is at most 20 MB, and a threshold is 20 to 1,000 W. A rider can have 20,000 rides, uploaded or entered, and 1,000 threshold changes, and one more gets 409. At that limit even a duplicate gets `too_many_rides`, but a file can still replace an entered ride.

@@ -70,6 +70,7 @@ A ride's `copies` points out other uploaded rides with exactly the same samples,
 
 ## Limits
 - A ride file has to be CSV in UTF-8, with LF or CR LF line endings. So convert a FIT or TCX file first. A spreadsheet's Latin-1 `°C` is refused even in a column that's ignored.
+- A file needs a sample above 0 W, however short it is. One that has none, as from a flat battery, gets 400 `bad_ride_file`, so enter that ride by hand.
 - A gap in a file is a dropout, however long it is. So a café stop counts as zero watts, and adds to the duration.
 - Two uploads are the same ride when they have the same rider, samples and `day`. The second gets 409 `duplicate_ride`, even if it's really another session. The same file under another day counts again, and shows in `copies`, so delete a ride that was misdated.
 - Two entered rides are the same when they have the same rider, day, seconds, intensity and note, so give a second one another note. An entered ride never duplicates a file, so a file that's uploaded without `replaces` counts as well as its entered ride.
@@ -83,7 +84,7 @@ NOTES.md has the finer rules, and the limits on sizes.
 The proofs cover how the numbers are worked out, from a file's bytes or from the rides and thresholds that were read from the database. They don't cover saving or reading the right ones, or who may see them, and they don't rule out a good request being refused. All of that is only tested.
 
 These are proved:
-- **The file.** The reader accepts every valid ride file, and no other. A ride has one sample for each second from its first row through its last. Each reading is on its own second, and every other second is zero watts. An upload's duration, normalized power and hash come from those samples. This relies on the CSV library's claims.
+- **The file.** The reader accepts every valid ride file, and no other. A ride has one sample for each second from its first row through its last. Each reading is on its own second, and every other second is zero watts. At least one sample is above 0 W. An upload's duration, normalized power and hash come from those samples. This relies on the CSV library's claims.
 - **Normalized power.** An uploaded ride has it exactly when it has 30 samples or more. It's the exact value to the nearest hundredth of a watt, from windows of exactly 30 samples. It's never above the ride's highest sample or below its lowest.
 - **Scores.** An uploaded ride is scored against the latest threshold that's dated on or before its day, or else the starting one. Its intensity and stress follow their formulas, correctly rounded, from its duration and the rounded normalized power that's shown. An hour at the threshold is 100. A dated threshold never changes the ledger before its own day.
 - **Entered rides.** An entered ride shows the intensity that was saved for it, and its stress follows the formula, correctly rounded.

@@ -1,5 +1,6 @@
 // Reads a ride file, which is CSV whose header names the columns `second` and `watts`.
 import csv
+import error
 import ./stream { Reading, Second, Stream, Watts }
 
 // This bounds the memory that one row can take.
@@ -13,10 +14,16 @@ pub table Problem | message: Literal {
   bad_watts       | "watts has to be empty, or a whole number from 0 to 5000"
   out_of_order    | "each second has to be later than the one before"
   too_long        | "a ride can last at most 48 hours"
-  no_samples      | "the file has no samples"
+  no_samples      | "the file has no samples, and so no power, but the ride can be entered by hand"
+  no_power        | "the file has no power, but the ride can be entered by hand"
 }
 
-pub data BadFile { line: Int, problem: Problem }
+// It has no line if the fault is in the file as a whole.
+pub data BadFile { line: Int?, problem: Problem }
+
+pub fn BadFile.reason(self) -> error.Sentence {
+  if @line is some(line) { "line {line}: {@problem.message}" } else { "{@problem.message}" }
+}
 
 pub fn read(bytes: [u8]) -> Stream {
   // Every valid file is accepted, and no other.
@@ -26,7 +33,9 @@ pub fn read(bytes: [u8]) -> Stream {
   claim if succeeds { result.is_made_of(readings_in(bytes)) }
 
   // No file is taken for a ride unless the meter recorded some power.
-  claim if succeeds { any watts in result.samples { watts > 0 } }
+  claim if succeeds {
+    any watts in result.samples { watts > 0 }
+  }
 
   text = bytes.utf8() else fail BadFile { line: line_of_bad_byte(bytes), problem: :not_csv }
   read_rows(text) catch csv.ParseError(e) { fail BadFile { line: e.line, problem: :not_csv } }
@@ -72,6 +81,7 @@ fn read_rows(text: Str) -> Stream {
   }
 
   if ride.samples.is_empty() { fail BadFile { line: rows.line, problem: :no_samples } }
+  if ride.samples.all(watts => watts == 0) { fail BadFile { line: none, problem: :no_power } }
   ride
 }
 
@@ -128,6 +138,7 @@ pub spec fn is_ride_file(file: [u8]) -> Bool {
     and (every at in 1..rows.size { is_good_row(rows[at], rows[0]) })
     and (every at in 1..readings.size { readings[at - 1].second < readings[at].second })
     and (every reading in readings { reading.second - readings[0].second < 48 * 3_600 })
+    and (any reading in readings { (reading.watts else 0) > 0 })
 }
 
 spec fn is_csv(text: [u8]) -> Bool { csv.is_table(text, ',', 1_000) }

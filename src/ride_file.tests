@@ -40,6 +40,12 @@ test "a file with no header, no samples or no text is refused" {
   expect read([0x0e, 0xff, 0xfe]) fails BadFile { problem: :not_csv, .. }
 }
 
+test "one sample above 0 W is enough, and a bad row is refused before a lack of power" {
+  expect samples_in("0,\n1,1\n2,0") == [0, 1, 0]
+  expect samples_in("0,\n1,0\n5,0") fails BadFile { line: none, problem: :no_power }
+  expect samples_in("0,\n0,") fails BadFile { line: 3, problem: :out_of_order }
+}
+
 test "a header has up to 1,000 columns, and repeats no name" {
   expect read("second,watts{",".repeat(998)}\n0,7{",".repeat(998)}").samples == [7]
   expect read("second,watts{",".repeat(999)}\n0,7{",".repeat(999)}") fails BadFile {

@@ -76,7 +76,7 @@ fn analyze(id: Uuid, day: Date, file: [u8]) -> Upload {
   }
 
   recorded = ride_file.read(file) catch e {
-    fail error.bad_request("line {e.line}: {e.problem.message}", code: "bad_ride_file")
+    fail error.bad_request(e.reason(), code: "bad_ride_file")
   }
 
   ride = Ride {
