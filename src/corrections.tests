@@ -100,3 +100,20 @@ test "a correction with a missing or bad field is refused, and nothing is rounde
     expect highest.text_at("correction_note") == "🚲".repeat(200)
   })
 }
+
+test "its rider can't delete a ride until its correction is undone" {
+  (is_entered, stress) = (each(false, true), each("0.00", "10.00"))
+  with_server(() => {
+    (ann, bo) = (join("ann"), join("bo"))
+    id = send_ride(ann, is_entered).text_at("id")
+    corrected = correct(id, stress)
+
+    refusal = ann.client.delete("/rides/{id}")
+    expect refusal.status() == 409 and refusal.text_at("code") == "corrected_ride"
+    expect bo.client.delete("/rides/{id}").status() == 404
+    expect ann.client.get("{ann.path}/rides").json_at("items") == "[{corrected.body}]"
+
+    expect coach().delete("/rides/{id}/correction").status() == 204
+    expect ann.client.delete("/rides/{id}").status() == 204
+  })
+}
