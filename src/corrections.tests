@@ -1,3 +1,4 @@
+import tasks
 import server/scenarios { anonymous }
 import server/test_db
 import ./team {
@@ -115,5 +116,25 @@ test "its rider can't delete a ride until its correction is undone" {
 
     expect coach().delete("/rides/{id}/correction").status() == 204
     expect ann.client.delete("/rides/{id}").status() == 204
+  })
+}
+
+test "when a ride is corrected and deleted at once, just one of them succeeds" {
+  set_time_limit(5m)
+  is_entered = each(false, true)
+  with_server(() => {
+    (ann, pat) = (join("ann"), coach())
+    path = "/rides/{send_ride(ann, is_entered).text_at("id")}"
+    statuses = simulate(
+      only: [],
+      () => tasks.all(
+        () => pat.put("{path}/correction", correction("0")).status(),
+        () => ann.client.delete(path).status(),
+      ),
+    )
+
+    left = test_db.rows("select corrected_stress::text from ride")
+    expect (statuses == (200, 409) and left == [[some("0.00")]])
+      or (statuses == (404, 204) and left.is_empty())
   })
 }

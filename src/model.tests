@@ -221,10 +221,13 @@ fn play(actions: [Action]) {
           expect status == if newest.fix.take() is none { 404 } else { 204 }
         }
         :delete_oldest(who, sender) => if models[Int(who)].rides.first() is some(oldest) {
-          is_allowed = sender == :rider or oldest.is_entered
           status = sender.client(riders[Int(who)]).delete("/rides/{oldest.id}").status()
-          expect status == if is_allowed { 204 } else { 403 }
-          if is_allowed { _ = models[Int(who)].rides.remove(0) }
+          expect status == match sender {
+            :rider => if oldest.fix is none { 204 } else { 409 }
+            :coach => if oldest.is_entered { 204 } else { 403 }
+          }
+
+          if status == 204 { _ = models[Int(who)].rides.remove(0) }
         }
         :set_change(who, offset, level) => {
           expect set_threshold(riders[Int(who)], date(offset), level.watts).status() == 204
@@ -300,6 +303,23 @@ test "an entry, a replacement or a correction reaches only its own ride" {
     :replace_oldest(:bo, 1, :low),
     :delete_oldest(:ann, :coach),
     :delete_oldest(:ann, :coach),
+  ])
+}
+
+test "only a coach or a replacement gets rid of a correction" {
+  play([
+    :entered_ride(:ann, :rider, 0, :low),
+    :correct_newest(:ann, :zero),
+    :delete_oldest(:ann, :rider),
+    :delete_oldest(:ann, :coach),
+    :entered_ride(:ann, :coach, 0, :low),
+    :correct_newest(:ann, :more),
+    :replace_oldest(:ann, 0, :high),
+    :correct_newest(:ann, :zero),
+    :delete_oldest(:ann, :rider),
+    :delete_oldest(:ann, :coach),
+    :undo_newest(:ann),
+    :delete_oldest(:ann, :rider),
   ])
 }
 

@@ -235,6 +235,13 @@ fn find_ride(viewer: MaybeStaff<Text>, edit tx: Tx, id: Uuid) -> Ride {
 }
 
 fn delete_ride(remover: MaybeStaff<Text>, edit tx: Tx, id: Uuid) {
+  // A rider's delete is only sent once this transaction has found that ride to be uncorrected.
+  claim before Tx.must_change(_, _) {
+    any find_ride(_, _, asked) returned found {
+      asked == id and (remover.staff is not none or found.corrected_stress is none)
+    }
+  }
+
   access.check_may_delete(remover, find_ride(remover, edit tx, id).source())
   match access.writable_rides(remover) {
     :own(rides) => tx.must_change("delete from {rides} where id = {id}")
