@@ -19,6 +19,7 @@
 13. No threshold changes a stress that was entered or corrected by hand.
 14. When a coach lists a rider's rides, a ride's `copies` is empty only if it has none.
 15. Pointing out a copy changes no ride's stress, and no ledger.
+16. While my ride is corrected, I can't delete it, even if I ask just as it's being corrected.
 
 ## Other rules
 - A ride runs from its file's first row through its last, so `second` may start anywhere. A dropout at either end only counts if the file has a row for it.
@@ -31,6 +32,7 @@
 - An entered ride lasts 60 seconds or more, and its intensity is 0.1 to 2. A corrected stress is 0 to 5,000. More than three decimals in the one, or two in the other, get 400, unless they're only trailing zeros. So does a number in quotes.
 - A note has 1 to 200 code points, and no control character (U+0000 to U+001F, or U+007F to U+009F). It's kept as sent, so two notes that differ in case, spaces or how an accent is encoded are different notes.
 - A ride that's corrected to zero stays in the list, and can be the ledger's first. Sending a corrected ride again is still a duplicate, and keeps the correction.
+- If a ride is corrected just as its rider deletes it, either the correction stands and the delete gets 409, or the ride goes and the correction gets 404.
 - An upload with `replaces` is saved under a new id and its own `day`, and the entered ride goes, with any correction. Its refusals come in this order, and change nothing: 400 for the form or the file, 404 if `replaces` isn't one of that rider's rides, 409 `not_entered`, and 409 `duplicate_ride`. A `replaces` that's empty or isn't an id gets that 404, and so does one of two uploads that replace a ride at once.
 - A ride's `copies` are the first five, by day and then by id, of the other uploaded rides that have its samples and that the caller may see. So a rider gets the first five of their own, however many a teammate has, and a coach may get a different five for the same ride. Ids are compared as their text is.
 - The `idempotency-key` header is ignored.
@@ -38,7 +40,7 @@
 - A header may have up to 1,000 columns, and can't have the same name twice. Case and surrounding spaces don't matter in `second` and `watts`, and the first column that matches is used.
 - Neither the file nor its samples are kept, only the ride's duration, its normalized power and a hash.
 - A ride lasts at most 48 hours, an upload is at most 20 MB, and a threshold is 20 to 1,000 W. A rider can have 20,000 rides, uploaded or entered, and 1,000 threshold changes, and one more gets 409. At that limit even a duplicate gets `too_many_rides`, but a file can still replace an entered ride.
-- Every coach sees every rider. A coach has no rides, and can't upload one. They can delete an entered ride, whoever entered it, but get 403 for an uploaded one and 404 for an unknown one. A rider gets 403 for making or undoing a correction, whatever the id. Another rider's data gets 404, as if it didn't exist.
+- Every coach sees every rider. A coach has no rides, and can't upload one. They can delete an entered ride, whoever entered it and even if it's corrected, but get 403 for an uploaded one and 404 for an unknown one. A rider gets 403 for making or undoing a correction, whatever the id. Another rider's data gets 404, as if it didn't exist.
 - A coach who tries to remove themselves gets 409 `own_account`, and an id that isn't a coach's gets 404. If two coaches remove each other at once, one gets 204 and stays, and the other gets 401. That can take a second.
 - A removed coach's sessions and mailed codes stop working, and `/login` and `/forgot` treat their address as one that was never on the team. An invitation that they sent still works.
 - A path that can't be read, such as one with `%00` or `%2F` in an id, gets 400 on every route, whoever asks.

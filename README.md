@@ -55,7 +55,7 @@ Bodies are JSON, apart from the upload. Send a login's `token` as a bearer token
 | `POST /rides` | Rider | Takes a multipart form with `day` and `file`, and returns the scored ride. With `replaces`, the id of one of their entered rides, it takes that ride's place |
 | `POST /riders/:id/rides` | Coach, that rider | Enters a ride that has no file. Takes `day`, `seconds` (60 to 172,800), `intensity` (0.1 to 2) and `note`, and returns the scored ride |
 | `PUT /rides/:id/correction` | Coach | Takes `stress` (0 to 5,000) and `note`, and returns the ride, which now has that stress. `DELETE` undoes it |
-| `DELETE /rides/:id` | Its rider, or a coach if it was entered | Deletes a ride, and its correction |
+| `DELETE /rides/:id` | Its rider, or a coach if it was entered | Deletes a ride, and its correction. While it's corrected, its rider gets 409 `corrected_ride` |
 | `GET /riders/:id/rides` | Coach, that rider | Lists rides, latest day first. Pass a page's `next` as `?after=` |
 | `GET /riders/:id/ledger`, `…/ledger.csv` | Coach, that rider | Has `day`, `stress`, `chronic_load`, `acute_load` and `stress_by_hand` for each day from the first ride through today |
 | `GET /healthz` | Anyone | Says that the server is up |
@@ -73,6 +73,7 @@ A ride's `copies` points out other uploaded rides with exactly the same samples,
 - A file needs a sample above 0 W, however short it is. One that has none, as from a flat battery, gets 400 `bad_ride_file`, so enter that ride by hand.
 - A gap in a file is a dropout, however long it is. So a café stop counts as zero watts, and adds to the duration.
 - Two uploads are the same ride when they have the same rider, samples and `day`. The second gets 409 `duplicate_ride`, even if it's really another session. The same file under another day counts again, and shows in `copies`, so delete a ride that was misdated.
+- A rider can't delete a ride while it's corrected, and a coach can't delete an uploaded one. So to get rid of a corrected upload, a coach undoes the correction and then its rider deletes it. A file can still replace a corrected entered ride, and the correction goes with it.
 - Two entered rides are the same when they have the same rider, day, seconds, intensity and note, so give a second one another note. An entered ride never duplicates a file, so a file that's uploaded without `replaces` counts as well as its entered ride.
 - A build from before rides could be entered still starts on the database, but it counts entered rides as rest and ignores corrections.
 - Removing a rider deletes their training for good, and an address can't be changed. So a rider who loses both their password and their mailbox can only be added afresh, with no history.
@@ -95,11 +96,13 @@ These are proved:
 - **The loads.** `chronic_load` is the 42-day load and `acute_load` the 7-day one. Rounding never builds up: however long the ledger is, each is within 0.000042 of the exact load before it's rounded to hundredths to be shown. A day with no rides has no stress and lowers both loads until they're zero, though the fall may be too small to show.
 - **The replies.** The ledger, each ride in the list, and the replies to an upload, an entry and a correction are all worked out by these rules. The export gives the CSV writer each day of that ledger once, in order.
 - **Replacing a ride.** An upload with `replaces` is refused unless the ride that's found for that id is an entered one. That this ride is then deleted, and no other, is only tested.
+- **Deleting a ride.** A rider's delete is refused if the ride that's found for that id is corrected. That no correction can slip in between finding it and deleting it is only tested.
 - **Removing a coach.** The accounts library is only told to remove the account that was asked for, and never the caller's own or a rider's.
 
 These are only tested, on the real server and Postgres:
 - That the day, file and other values that were sent are the ones that are saved, and that the right rider's rides and thresholds are read back, all of them. Also the order and paging of the list, and how the numbers are written as JSON and CSV. The server is compared with a plain model of two riders, and is sent generated requests.
 - That a replacement leaves exactly one of the two rides in every ledger, when uploads and reads race on one server or two, and whatever fails. Also the order of its refusals, and that they change nothing.
+- That when a ride is corrected and its rider deletes it at once, on one server or two, just one of them succeeds.
 - That a correction is saved on its own ride alone, and that undoing it clears it. The limits on what's entered or corrected, and that rides from before those existed keep their numbers.
 - That a coach is shown copies under every rider and a rider only their own, in order and up to date, and that they change no ledger. Also that rides from before have theirs, and that a list is quick when its rides have 30,000 copies.
 - Which line and reason a refused file is given.

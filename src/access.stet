@@ -5,7 +5,7 @@ import json { Json }
 import sql
 import server/http { MaybeStaff, Staff }
 import server/tables
-import ./training { Source }
+import ./training { Ride }
 
 // In order of rank, since the library knows a role by its number. A coach is its "staff".
 pub type Role = rider | coach
@@ -77,11 +77,18 @@ pub fn writable_rides(viewer: MaybeStaff<Text>) -> WritableRides {
   }
 }
 
-// Only its rider deletes an uploaded ride.
-pub fn check_may_delete(viewer: MaybeStaff<Text>, source: Source) {
-  claim succeeds == (viewer.staff is none or source == :entered)
+// Only its rider deletes an uploaded ride, and only a coach a corrected one.
+pub fn check_may_delete(viewer: MaybeStaff<Text>, ride: Ride) {
+  claim if viewer.staff is none {
+    succeeds == (ride.corrected_stress is none)
+  } else {
+    succeeds == (ride.estimate is not none)
+  }
 
-  if viewer.staff is not none and source == :file { fail error.forbidden() }
+  if viewer.staff is not none and ride.source() == :file { fail error.forbidden() }
+  if viewer.staff is none and ride.corrected_stress is not none {
+    fail error.conflict("a coach has to undo this ride's correction first", code: "corrected_ride")
+  }
 }
 
 pub fn visible_rides(viewer: MaybeStaff<Text>) -> sql.Rows<Rides> {

@@ -44,7 +44,13 @@ test "a ride that's sent again keeps its correction, and one that's deleted lose
     expect send_ride(ann, is_entered).text_at("code") == "duplicate_ride"
     expect ann.client.get("{ann.path}/rides").json_at("items") == "[{corrected.body}]"
 
-    expect ann.client.delete("/rides/{id}").status() == 204
+    if is_entered {
+      expect coach().delete("/rides/{id}").status() == 204
+    } else {
+      expect coach().delete("/rides/{id}/correction").status() == 204
+      expect ann.client.delete("/rides/{id}").status() == 204
+    }
+
     expect coach().delete("/rides/{id}/correction").status() == 404
     again = send_ride(ann, is_entered)
     expect again.json_at("stress") == "10.00" and again.json_at("correction_note") == "null"

@@ -242,7 +242,7 @@ fn delete_ride(remover: MaybeStaff<Text>, edit tx: Tx, id: Uuid) {
     }
   }
 
-  access.check_may_delete(remover, find_ride(remover, edit tx, id).source())
+  access.check_may_delete(remover, find_ride(remover, edit tx, id))
   match access.writable_rides(remover) {
     :own(rides) => tx.must_change("delete from {rides} where id = {id}")
     :anyones(rides) => tx.must_change("delete from {rides} where id = {id}")
