@@ -254,3 +254,21 @@ test "a file with no power is refused, and leaves the ride that it was sent to r
     expect stress_today(ann) == "100.00"
   })
 }
+
+test "an upload whose `replaces` is misspelled or in the address is refused" {
+  with_server(() => {
+    ann = join("ann")
+    entered = enter_race(ann)
+    day: multipart.Part = :field("day", "2027-03-01")
+    file: multipart.Part = :file("file", "a.csv", "text/csv", steady_file(36, 250))
+    for refusal in [
+      post_form(ann.client, [day, file, :field("replace", entered)]),
+      post_form(ann.client, [day, file, :field("Replaces", entered)]),
+      post_form(ann.client, [day, file], "/rides?replaces={entered}"),
+    ] {
+      expect refusal.status() == 400 and refusal.contains("day, file and replaces")
+    }
+
+    expect stress_today(ann) == "100.00"
+  })
+}

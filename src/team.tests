@@ -100,9 +100,9 @@ pub fn steady_file(seconds: Int, watts: Int) -> Text {
   "second,watts\n" + List.filled_by(seconds, second => "{second},{watts}\n").join("")
 }
 
-pub fn post_form(client: TestClient, parts: [multipart.Part]) -> Reply {
+pub fn post_form(client: TestClient, parts: [multipart.Part], address: Str = "/rides") -> Reply {
   form = multipart.encode(parts) catch _ { panic("these parts make a valid form") }
-  client.with_header("content-type", form.content_type).call_with_bytes("POST", "/rides", form.body)
+  client.with_header("content-type", form.content_type).call_with_bytes("POST", address, form.body)
 }
 
 pub fn upload(client: TestClient, day: Str, file: Str) -> Reply {
