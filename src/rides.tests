@@ -272,3 +272,57 @@ test "an upload whose `replaces` is misspelled or in the address is refused" {
     expect stress_today(ann) == "100.00"
   })
 }
+
+// The ways that an upload can carry a name. A browser sends `empty_input` if no file was chosen.
+type Carrier = field | empty_field | file | empty_input | parameter | bare_parameter
+
+// The form is written by hand, since `multipart.encode` refuses some of these.
+fn part(name: Str, value: Str, file_name: Str? = none) -> Text {
+  rest = file_name.map(chosen => "; filename=\"{chosen}\"") else ""
+  "--edge\r\nContent-Disposition: form-data; name=\"{name}\"{rest}\r\n\r\n{value}\r\n"
+}
+
+// Sends `parts` and one more name, whose value is `id` if it has one.
+fn upload_with(rider: Rider, parts: Str, name: Str, carrier: Carrier, id: Str) -> scenarios.Reply {
+  (extra, query) = match carrier {
+    :field => (part(name, id), "")
+    :empty_field => (part(name, ""), "")
+    :file => (part(name, id, "id.txt"), "")
+    :empty_input => (part(name, "", ""), "")
+    :parameter => ("", "?{name.percent_encode()}={id}")
+    :bare_parameter => ("", "?{name.percent_encode()}")
+  }
+
+  rider.client.with_header("content-type", "multipart/form-data; boundary=edge")
+    .call_with_bytes("POST", "/rides{query}", "{extra}{parts}--edge--\r\n")
+}
+
+test "whatever else an upload carries, it's used or the upload is refused" {
+  set_time_limit(5m)
+  (carrier, has_replaces) = (each(Carrier.all), each(false, true))
+  with_server(() => {
+    ann = join("ann")
+    entered = enter_race(ann)
+    var parts = part("day", "2027-03-01") + part("file", steady_file(36, 250), "a.csv")
+    if has_replaces { parts.add(part("replaces", entered)) }
+
+    for name in ["replace", "REPLACES", "replaces ", "replaces[]", "Day", "File", "_charset_"] {
+      refusal =
+        upload_with(ann, parts, name, carrier, if name == "_charset_" { "utf-8" } else { entered })
+      expect refusal.status() == 400 and refusal.contains("day, file and replaces")
+    }
+
+    for name in ["day", "file"] {
+      expect upload_with(ann, parts, name, carrier, entered).status() == 400
+    }
+
+    expect test_db.rows("select id from ride") == [[some(entered)]]
+
+    status = upload_with(ann, parts, "replaces", carrier, entered).status()
+    expect (status, stress_today(ann)) == match carrier {
+      :field if not has_replaces => (201, "1.00")
+      :empty_field if not has_replaces => (404, "100.00")
+      else => (400, "100.00")
+    }
+  })
+}
