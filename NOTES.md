@@ -20,6 +20,7 @@
 14. When a coach lists a rider's rides, a ride's `copies` is empty only if it has none.
 15. Pointing out a copy changes no ride's stress, and no ledger.
 16. While my ride is corrected, I can't delete it, even if I ask just as it's being corrected.
+17. An upload that's accepted has had no field or parameter ignored.
 
 ## Other rules
 - A ride runs from its file's first row through its last, so `second` may start anywhere. A dropout at either end only counts if the file has a row for it.
@@ -34,6 +35,7 @@
 - A ride that's corrected to zero stays in the list, and can be the ledger's first. Sending a corrected ride again is still a duplicate, and keeps the correction.
 - If a ride is corrected just as its rider deletes it, either the correction stands and the delete gets 409, or the ride goes and the correction gets 404.
 - An upload with `replaces` is saved under a new id and its own `day`, and the entered ride goes, with any correction. Its refusals come in this order, and change nothing: 400 for the form or the file, 404 if `replaces` isn't one of that rider's rides, 409 `not_entered`, and 409 `duplicate_ride`. A `replaces` that's empty or isn't an id gets that 404, and so does one of two uploads that replace a ride at once.
+- An upload gets 400 if `day` or `replaces` is sent as a file, or `file` as text. A file input that's left empty counts as a field, and a `?` with nothing after it isn't a parameter. A form of over 1,000 parts gets 413. Other routes ignore a parameter that they don't know.
 - A ride's `copies` are the first five, by day and then by id, of the other uploaded rides that have its samples and that the caller may see. So a rider gets the first five of their own, however many a teammate has, and a coach may get a different five for the same ride. Ids are compared as their text is.
 - The `idempotency-key` header is ignored.
 - A file with a bad row is refused whole, with 400 `bad_ride_file` and its line. That includes a repeated second and a reading over 5,000 W. A file with no power is only refused for that if no row is bad, and is given no line. Rides with no power that are already stored stay, at 0.00.

@@ -70,6 +70,7 @@ A ride's `copies` points out other uploaded rides with exactly the same samples,
 
 ## Limits
 - A ride file has to be CSV in UTF-8, with LF or CR LF line endings. So convert a FIT or TCX file first. A spreadsheet's Latin-1 `°C` is refused even in a column that's ignored.
+- An upload's form takes only `day`, `file` and `replaces`, each once and in that spelling, and its address takes no parameter. Anything else gets 400, even if it's empty.
 - A file needs a sample above 0 W, however short it is. One that has none, as from a flat battery, gets 400 `bad_ride_file`, so enter that ride by hand.
 - A gap in a file is a dropout, however long it is. So a café stop counts as zero watts, and adds to the duration.
 - Two uploads are the same ride when they have the same rider, samples and `day`. The second gets 409 `duplicate_ride`, even if it's really another session. The same file under another day counts again, and shows in `copies`, so delete a ride that was misdated.
@@ -101,6 +102,7 @@ These are proved:
 
 These are only tested, on the real server and Postgres:
 - That the day, file and other values that were sent are the ones that are saved, and that the right rider's rides and thresholds are read back, all of them. Also the order and paging of the list, and how the numbers are written as JSON and CSV. The server is compared with a plain model of two riders, and is sent generated requests.
+- That an upload is refused if it has a field or a parameter that wouldn't be used.
 - That a replacement leaves exactly one of the two rides in every ledger, when uploads and reads race on one server or two, and whatever fails. Also the order of its refusals, and that they change nothing.
 - That when a ride is corrected and its rider deletes it at once, on one server or two, just one of them succeeds.
 - That a correction is saved on its own ride alone, and that undoing it clears it. The limits on what's entered or corrected, and that rides from before those existed keep their numbers.

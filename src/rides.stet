@@ -4,6 +4,7 @@ import error
 import multipart
 import sha256
 import sql
+import streams
 import time { Date }
 import uuid { Uuid }
 import server/db { Page, Tx }
@@ -45,19 +46,51 @@ fn read_upload(
   take _key: http.CallKey,
   request: http.Request,
   form: multipart.Form,
+  body: http.Body,
 ) -> UploadForm {
   // The ride goes on to be saved just as it was worked out.
   claim if succeeds { analyze returned result.upload }
 
+  check_names(request, form)
   day_field = form.fields.get("day") else ""
   day = error.check_field("day", Date.parse(day_field), "has to be a date, such as 2027-03-01")
   calendar.check_day(day, Clock.now())
 
   if form.files.size > 1 { fail error.bad_request("send one ride file at a time") }
   file = error.check_field("file", form.file("file")?.content[..], "is needed")
+  check_no_empty_input(request, form, body)
   replaces = form.fields.get("replaces")
   id = uuid.v4(Random.bytes(16))
   UploadForm { upload: request.compute(() => analyze(id, day, file)), replaces }
+}
+
+fn unknown_field() -> error.Error {
+  error.bad_request(
+    "an upload takes only the fields day, file and replaces, of which only file is a file, and no parameter in its address"
+  )
+}
+
+fn check_names(request: http.Request, form: multipart.Form) {
+  (_, query) = request.target().cut('?')
+  if not (query else "").is_empty()
+      or form.fields.all.any(((name, _)) => name != "day" and name != "replaces")
+      or form.files.any(file => file.header.field_name != "file") {
+    fail unknown_field()
+  }
+}
+
+// A Form leaves out a file input that was sent empty, so only the count of parts shows one.
+fn check_no_empty_input(request: http.Request, form: multipart.Form, body: http.Body) {
+  var parts = multipart.form(request.header("content-type"), max_files: form.files.size)
+  parts.max_parts = form.fields.all.size + form.files.size
+  parts.max_total_field_bytes = body.bytes.size
+
+  var at: Size = 0
+  {
+    while parts.next_file(() => streams.next_from(body.bytes, edit at)) is not none {}
+  } catch error.Error { status: 413, .. } {
+    fail unknown_field()
+  }
 }
 
 fn analyze(id: Uuid, day: Date, file: [u8]) -> Upload {
