@@ -326,3 +326,13 @@ test "whatever else an upload carries, it's used or the upload is refused" {
     }
   })
 }
+
+test "a file whose stray quotes would swallow rows is refused" {
+  end = each("\n", "\r\n")
+  with_server(() => {
+    file = team.noted_hour([(100, `"a`), (3_000, `b"`)]).replace("\n", end)
+    refusal = upload(join("ann").client, "2027-03-01", file)
+    expect refusal.status() == 400 and refusal.text_at("code") == "bad_ride_file"
+    expect refusal.contains("line 102: ") and refusal.contains("line break")
+  })
+}
