@@ -32,6 +32,11 @@ pub fn read(bytes: [u8]) -> Stream {
   // The samples are those of all of the file's rows, with zero at every other second.
   claim if succeeds { result.is_made_of(readings_in(bytes)) }
 
+  // No row runs on past its line, so none hides the next one's reading.
+  claim if succeeds {
+    every row in table_in(bytes) { is_one_line(row) }
+  }
+
   // No file is taken for a ride unless the meter recorded some power.
   claim if succeeds {
     any watts in result.samples { watts > 0 }
@@ -156,6 +161,10 @@ spec fn is_good_row(row: [List<u8>], header: [List<u8>]) -> Bool {
   row.size == header.size
     and is_number_up_to(second, 1_000_000_000_000)
     and (watts.size == 0 or is_number_up_to(watts, 5_000))
+}
+
+spec fn is_one_line(row: [List<u8>]) -> Bool {
+  every cell in row { not cell.has('\n') and not cell.has('\r') }
 }
 
 spec fn is_number_up_to(cell: [u8], most: Int) -> Bool {

@@ -144,3 +144,49 @@ test "any damaged header is refused with its own line" (blank_lines: BlankLines,
   file = concat([start, header.bytes.replace("?", [0xb0]), end.repeat(each(0..3))])
   expect read(file) fails BadFile { line: blank_lines + 1, problem }
 }
+
+// What a line has in the column that's ignored.
+table Remark | cell: Str    | is_whole: Bool {
+  empty      | ""           | true
+  plain      | "up hill"    | true
+  quoted     | `"a, ""b"""` | true
+  opening    | `"a`         | false
+  closing    | `b"`         | false
+  lone_quote | `"`          | false
+}
+
+table Ending | text: Str {
+  lf         | "\n"
+  cr_lf      | "\r\n"
+  cr         | "\r"
+}
+
+// Expects each line's reading to be a sample, unless the file has a fault and is refused. The first
+// line is the header.
+fn expect_every_line_counted(lines: [(Remark, Ending)]) {
+  var file = ""
+  for at, (remark, ending) in lines {
+    file.add(if at == 0 { "second,watts" } else { "{at},{at}" })
+    file.add(",{remark.cell}{ending.text}")
+  }
+
+  ride = read(file) catch _ {
+    expect lines.size < 2 or lines.any(((remark, ending)) => not remark.is_whole or ending == :cr)
+    return
+  }
+
+  expect ride.samples == List.filled_by(lines.size - 1, at => at + 1)
+}
+
+test "every line of an accepted file is counted" (lines: List<(Remark, Ending)>) {
+  expect_every_line_counted(lines)
+}
+
+// Generated files seldom have just two faults, of which one hides the other.
+test "every line is counted, whichever two have quotes and however they end" {
+  var lines = List<(Remark, Ending)>.filled(4, (:empty, :lf))
+  first = each(0..3)
+  lines[first] = (each(Remark.all), each(Ending.all))
+  lines[each(first + 1..4)] = (each(Remark.all), :lf)
+  expect_every_line_counted(lines)
+}
