@@ -21,6 +21,7 @@
 15. Pointing out a copy changes no ride's stress, and no ledger.
 16. While my ride is corrected, I can't delete it, even if I ask just as it's being corrected.
 17. An upload that's accepted has had no field or parameter ignored.
+18. When my file is accepted, every line of it that has a reading is counted.
 
 ## Other rules
 - A ride runs from its file's first row through its last, so `second` may start anywhere. A dropout at either end only counts if the file has a row for it.
@@ -39,6 +40,7 @@
 - A ride's `copies` are the first five, by day and then by id, of the other uploaded rides that have its samples and that the caller may see. So a rider gets the first five of their own, however many a teammate has, and a coach may get a different five for the same ride. Ids are compared as their text is.
 - The `idempotency-key` header is ignored.
 - A file with a bad row is refused whole, with 400 `bad_ride_file` and its line. That includes a repeated second and a reading over 5,000 W. A file with no power is only refused for that if no row is bad, and is given no line. Rides with no power that are already stored stay, at 0.00.
+- In a quoted cell, a CR alone is a line break too.
 - A header may have up to 1,000 columns, and can't have the same name twice. Case and surrounding spaces don't matter in `second` and `watts`, and the first column that matches is used.
 - Neither the file nor its samples are kept, only the ride's duration, its normalized power and a hash.
 - A ride lasts at most 48 hours, an upload is at most 20 MB, and a threshold is 20 to 1,000 W. A rider can have 20,000 rides, uploaded or entered, and 1,000 threshold changes, and one more gets 409. At that limit even a duplicate gets `too_many_rides`, but a file can still replace an entered ride.

@@ -70,6 +70,7 @@ A ride's `copies` points out other uploaded rides with exactly the same samples,
 
 ## Limits
 - A ride file has to be CSV in UTF-8, with LF or CR LF line endings. So convert a FIT or TCX file first. A spreadsheet's Latin-1 `°C` is refused even in a column that's ignored.
+- No cell may hold a line break, even in quotes, in the header or in a column that's ignored. A note of several lines can't be told from two stray quotes, which would lose the rows between them. The file gets 400 `bad_ride_file`, with the line on which that row begins.
 - An upload's form takes only `day`, `file` and `replaces`, each once and in that spelling, and its address takes no parameter. Anything else gets 400, even if it's empty.
 - A file needs a sample above 0 W, however short it is. One that has none, as from a flat battery, gets 400 `bad_ride_file`, so enter that ride by hand.
 - A gap in a file is a dropout, however long it is. So a café stop counts as zero watts, and adds to the duration.
@@ -86,7 +87,7 @@ NOTES.md has the finer rules, and the limits on sizes.
 The proofs cover how the numbers are worked out, from a file's bytes or from the rides and thresholds that were read from the database. They don't cover saving or reading the right ones, or who may see them, and they don't rule out a good request being refused. All of that is only tested.
 
 These are proved:
-- **The file.** The reader accepts every valid ride file, and no other. A ride has one sample for each second from its first row through its last. Each reading is on its own second, and every other second is zero watts. At least one sample is above 0 W. An upload's duration, normalized power and hash come from those samples. This relies on the CSV library's claims.
+- **The file.** The reader accepts every valid ride file, and no other. A ride has one sample for each second from its first row through its last. Each reading is on its own second, and every other second is zero watts. At least one sample is above 0 W, and no cell holds a line break. An upload's duration, normalized power and hash come from those samples. This relies on the CSV library's claims.
 - **Normalized power.** An uploaded ride has it exactly when it has 30 samples or more. It's the exact value to the nearest hundredth of a watt, from windows of exactly 30 samples. It's never above the ride's highest sample or below its lowest.
 - **Scores.** An uploaded ride is scored against the latest threshold that's dated on or before its day, or else the starting one. Its intensity and stress follow their formulas, correctly rounded, from its duration and the rounded normalized power that's shown. An hour at the threshold is 100. A dated threshold never changes the ledger before its own day.
 - **Entered rides.** An entered ride shows the intensity that was saved for it, and its stress follows the formula, correctly rounded.
@@ -107,6 +108,7 @@ These are only tested, on the real server and Postgres:
 - That when a ride is corrected and its rider deletes it at once, on one server or two, just one of them succeeds.
 - That a correction is saved on its own ride alone, and that undoing it clears it. The limits on what's entered or corrected, and that rides from before those existed keep their numbers.
 - That a coach is shown copies under every rider and a rider only their own, in order and up to date, and that they change no ledger. Also that rides from before have theirs, and that a list is quick when its rides have 30,000 copies.
+- That every line of an accepted file is a row of its own, or blank, whatever its quotes and line endings.
 - Which line and reason a refused file is given.
 - Who may see and change what. Every route is also run with and without a rider's rides, thresholds and account, and another rider and a stranger have to be sent the same bytes, refusals included. That leaves out how long a reply takes, and logging in with the rider's real password.
 - That a removed coach is shut out of every route and stays out after a restart, that other accounts and all training stay as they were, and that a coach is left when two or three remove each other at once. Two remove each other on two copies of the server too.

@@ -9,6 +9,7 @@ const max_columns = 1_000
 // A file's own text is never repeated in a message, since messages are logged.
 pub table Problem | message: Literal {
   not_csv         | "it isn't valid CSV in UTF-8"
+  line_break      | "a cell can't hold a line break, even in quotes"
   missing_column  | "the header has to name the columns second and watts"
   bad_second      | "second has to be a whole number, from 0 to 1000000000000"
   bad_watts       | "watts has to be empty, or a whole number from 0 to 5000"
@@ -56,6 +57,7 @@ fn read_rows(text: Str) -> Stream {
   claim if succeeds { is_ride_file(text) and result.is_made_of(readings_in(text)) }
 
   var rows = csv.named_reader(text, ',', max_columns), ride = Stream.new()
+  check_one_line(rows.names, rows.line)
   second_column = find_column(rows.names, "second", rows.line)
   watts_column = find_column(rows.names, "watts", rows.line)
 
@@ -73,6 +75,7 @@ fn read_rows(text: Str) -> Stream {
 
     prove is_past_row(rows, text, done + 1) and has_cells(rows.row, cells[done + 1])
     line = rows.line
+    check_one_line(rows.row, line)
     second = parse_second(rows.row[second_column].trim(), line)
     watts = parse_watts(rows.row[watts_column].trim(), line)
     prove readings[done].second == second and (readings[done].watts else 0) == (watts else 0)
@@ -88,6 +91,13 @@ fn read_rows(text: Str) -> Stream {
   if ride.samples.is_empty() { fail BadFile { line: rows.line, problem: :no_samples } }
   if ride.samples.all(watts => watts == 0) { fail BadFile { line: none, problem: :no_power } }
   ride
+}
+
+// A quoted line break can't be told from two stray quotes, which would swallow the rows between.
+fn check_one_line(row: [Text], line: Int) {
+  if row.any(cell => cell.has('\n') or cell.has('\r')) {
+    fail BadFile { line, problem: :line_break }
+  }
 }
 
 fn find_column(names: [Text], wanted: Str, line: Int) -> Int {
@@ -149,7 +159,8 @@ pub spec fn is_ride_file(file: [u8]) -> Bool {
 spec fn is_csv(text: [u8]) -> Bool { csv.is_table(text, ',', 1_000) }
 
 spec fn is_good_header(header: [List<u8>]) -> Bool {
-  column_of(header, "second") is not none
+  is_one_line(header)
+    and column_of(header, "second") is not none
     and column_of(header, "watts") is not none
     and every at, name in header {
       name.size == 0 or every i in 0..at { header[i] != name }
@@ -159,6 +170,7 @@ spec fn is_good_header(header: [List<u8>]) -> Bool {
 spec fn is_good_row(row: [List<u8>], header: [List<u8>]) -> Bool {
   (second, watts) = (cell_in(row, header, "second"), cell_in(row, header, "watts"))
   row.size == header.size
+    and is_one_line(row)
     and is_number_up_to(second, 1_000_000_000_000)
     and (watts.size == 0 or is_number_up_to(watts, 5_000))
 }

@@ -86,8 +86,8 @@ test "a header that follows blank lines is refused with its own line" {
   expect read("\n\nsecond,watts\n") fails BadFile { line: 3, problem: :no_samples }
 }
 
-// What comes before a damaged row. Some of it takes a line and isn't a row, or takes two lines.
-type Filler = row | blank_line | row_on_two_lines
+// What comes before a damaged row. Some of it takes a line and isn't a row.
+type Filler = row | blank_line | quoted_row
 
 // A ? stands for a byte that isn't UTF-8.
 fn damaged_row(second: Int) -> (List<u8>, Problem) {
@@ -97,6 +97,11 @@ fn damaged_row(second: Int) -> (List<u8>, Problem) {
     ("{second},100,\"", Problem.not_csv),
     ("{second},100,caf?", Problem.not_csv),
     ("?{second},100,", Problem.not_csv),
+    ("{second},100,\"up\nhill\"", Problem.line_break),
+    ("{second},100,\"up\r\n\r\nhill\"", Problem.line_break),
+    ("{second},100,\"up\rhill\"", Problem.line_break),
+    ("{second},\"100\n\",", Problem.line_break),
+    ("\"\n{second}\",5001,", Problem.line_break),
     ("{second}.5,100,", Problem.bad_second),
     ("{second},5001,", Problem.bad_watts),
     ("0,100,", Problem.out_of_order),
@@ -121,7 +126,7 @@ test "any damaged row is refused with its own line" (
     match filler {
       :row => lines.push("{lines.size},100,")
       :blank_line => lines.push("")
-      :row_on_two_lines => lines.append(["{lines.size},100,\"up", "hill\""])
+      :quoted_row => lines.push("{lines.size},100,\"up, \"\"hill\"\"\"")
     }
   }
 
@@ -137,6 +142,8 @@ test "any damaged header is refused with its own line" (blank_lines: BlankLines,
     ("watts", Problem.missing_column),
     ("second,watts,lap,lap", Problem.not_csv),
     ("second,watts,?C", Problem.not_csv),
+    ("second,watts,\"a\nb\"", Problem.line_break),
+    ("second,\"wat\nts\"", Problem.line_break),
     ("second,watts", Problem.no_samples),
   )
   end = line_end(has_cr)
