@@ -336,3 +336,17 @@ test "a file whose stray quotes would swallow rows is refused" {
     expect refusal.contains("line 102: ") and refusal.contains("line break")
   })
 }
+
+test "a file that isn't valid CSV is told what to mend, and not that it isn't UTF-8" {
+  with_server(() => {
+    ann = join("ann")
+    for (file, reason) in [
+      (steady_file(3_600, 200) + "3600", "line 3602: the row has more or fewer cells"),
+      ("second,watts,hr,hr\n0,200,140,140\n", "line 1: a name is repeated"),
+    ] {
+      refusal = upload(ann.client, "2027-03-01", file)
+      expect refusal.status() == 400 and refusal.text_at("code") == "bad_ride_file"
+      expect refusal.text_at("error").starts_with(reason) and not refusal.contains("UTF-8")
+    }
+  })
+}
