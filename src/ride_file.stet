@@ -7,16 +7,22 @@ import ./stream { Reading, Second, Stream, Watts }
 const max_columns = 1_000
 
 // A file's own text is never repeated in a message, since messages are logged.
-pub table Problem | message: Literal {
-  not_csv         | "it isn't valid CSV in UTF-8"
-  line_break      | "a cell can't hold a line break, even in quotes"
-  missing_column  | "the header has to name the columns second and watts"
-  bad_second      | "second has to be a whole number, from 0 to 1000000000000"
-  bad_watts       | "watts has to be empty, or a whole number from 0 to 5000"
-  out_of_order    | "each second has to be later than the one before"
-  too_long        | "a ride can last at most 48 hours"
-  no_samples      | "the file has no samples, and so no power, but the ride can be entered by hand"
-  no_power        | "the file has no power, but the ride can be entered by hand"
+pub table Problem  | message: Literal {
+  not_csv          | "it isn't valid CSV in UTF-8"
+  not_utf8         | "it isn't valid UTF-8"
+  bare_cr          | "a CR has no LF after it, and line endings have to be LF or CR LF"
+  bad_quote        | "a quote is misplaced or never closed"
+  too_many_columns | "the header has more than 1,000 columns"
+  repeated_name    | "a name is repeated in the header"
+  wrong_cell_count | "the row has more or fewer cells than the header"
+  line_break       | "a cell can't hold a line break, even in quotes"
+  missing_column   | "the header has to name the columns second and watts"
+  bad_second       | "second has to be a whole number, from 0 to 1000000000000"
+  bad_watts        | "watts has to be empty, or a whole number from 0 to 5000"
+  out_of_order     | "each second has to be later than the one before"
+  too_long         | "a ride can last at most 48 hours"
+  no_samples       | "the file has no samples, and so no power, but the ride can be entered by hand"
+  no_power         | "the file has no power, but the ride can be entered by hand"
 }
 
 // It has no line if the fault is in the file as a whole.

@@ -27,8 +27,8 @@ test "a bad row is refused, with its line" {
     ("6,-1", Problem.bad_watts),
     ("6,5001", Problem.bad_watts),
     ("6,99.5", Problem.bad_watts),
-    ("6", Problem.not_csv),
-    ("6,\"100", Problem.not_csv),
+    ("6", Problem.wrong_cell_count),
+    ("6,\"100", Problem.bad_quote),
   )
   expect samples_in("5,100\n{row}") fails BadFile { line: 3, problem }
 }
@@ -37,7 +37,7 @@ test "a file with no header, no samples or no text is refused" {
   expect read("0,100\n1,100") fails BadFile { problem: :missing_column, .. }
   expect read("") fails BadFile { problem: :missing_column, .. }
   expect samples_in("") fails BadFile { problem: :no_samples, .. }
-  expect read([0x0e, 0xff, 0xfe]) fails BadFile { problem: :not_csv, .. }
+  expect read([0x0e, 0xff, 0xfe]) fails BadFile { problem: :not_utf8, .. }
 }
 
 test "one sample above 0 W is enough, and a bad row is refused before a lack of power" {
@@ -50,10 +50,10 @@ test "a header has up to 1,000 columns, and repeats no name" {
   expect read("second,watts{",".repeat(998)}\n0,7{",".repeat(998)}").samples == [7]
   expect read("second,watts{",".repeat(999)}\n0,7{",".repeat(999)}") fails BadFile {
     line: 1,
-    problem: :not_csv,
+    problem: :too_many_columns,
   }
 
-  expect read("second,watts,lap,lap\n0,7,1,1") fails BadFile { line: 1, problem: :not_csv }
+  expect read("second,watts,lap,lap\n0,7,1,1") fails BadFile { line: 1, problem: :repeated_name }
 }
 
 test "the longest ride and the highest power are accepted" {
@@ -78,12 +78,18 @@ test "any rows are read or refused, without a panic" (rows: List<u8>) {
 
 test "a byte that isn't UTF-8 is refused with its own line" {
   latin_1 = concat(["second,watts,note\n0,100,\n1,100,caf", [0xe9], "\n2,100,\n"])
-  expect read(latin_1) fails BadFile { line: 3, problem: :not_csv }
+  expect read(latin_1) fails BadFile { line: 3, problem: :not_utf8 }
 }
 
 test "a header that follows blank lines is refused with its own line" {
   expect read("\n\ntime,watts\n0,100") fails BadFile { line: 3, problem: :missing_column }
   expect read("\n\nsecond,watts\n") fails BadFile { line: 3, problem: :no_samples }
+}
+
+test "each problem has its own reason, and only one mentions UTF-8" {
+  problem = each(Problem.all)
+  expect Problem.all.count(other => other.message == problem.message) == 1
+  expect problem.message.contains("UTF") == (problem == :not_utf8)
 }
 
 // What comes before a damaged row. Some of it takes a line and isn't a row.
@@ -92,11 +98,16 @@ type Filler = row | blank_line | quoted_row
 // A ? stands for a byte that isn't UTF-8.
 fn damaged_row(second: Int) -> (List<u8>, Problem) {
   (row, problem) = each(
-    ("{second},100", Problem.not_csv),
-    ("{second},100,,", Problem.not_csv),
-    ("{second},100,\"", Problem.not_csv),
-    ("{second},100,caf?", Problem.not_csv),
-    ("?{second},100,", Problem.not_csv),
+    ("{second},100", Problem.wrong_cell_count),
+    ("{second},100,,", Problem.wrong_cell_count),
+    ("{second},100{",".repeat(1_000)}", Problem.wrong_cell_count),
+    ("{second},100,\"", Problem.bad_quote),
+    ("{second},100,5\" climb", Problem.bad_quote),
+    ("{second},100,\"up\" hill", Problem.bad_quote),
+    ("{second},100,\r{second + 1},100,", Problem.bare_cr),
+    ("\r{second},100,", Problem.bare_cr),
+    ("{second},100,caf?", Problem.not_utf8),
+    ("?{second},100,", Problem.not_utf8),
     ("{second},100,\"up\nhill\"", Problem.line_break),
     ("{second},100,\"up\r\n\r\nhill\"", Problem.line_break),
     ("{second},100,\"up\rhill\"", Problem.line_break),
@@ -140,8 +151,12 @@ test "any damaged header is refused with its own line" (blank_lines: BlankLines,
   (header, problem) = each(
     ("second", Problem.missing_column),
     ("watts", Problem.missing_column),
-    ("second,watts,lap,lap", Problem.not_csv),
-    ("second,watts,?C", Problem.not_csv),
+    ("second,watts,lap,lap", Problem.repeated_name),
+    ("second,watts{",".repeat(999)}"[..], Problem.too_many_columns),
+    ("second,watts,\"lap", Problem.bad_quote),
+    ("second,watts,la\"p", Problem.bad_quote),
+    ("second,watts\r0,100", Problem.bare_cr),
+    ("second,watts,?C", Problem.not_utf8),
     ("second,watts,\"a\nb\"", Problem.line_break),
     ("second,\"wat\nts\"", Problem.line_break),
     ("second,watts", Problem.no_samples),
