@@ -8,7 +8,6 @@ const max_columns = 1_000
 
 // A file's own text is never repeated in a message, since messages are logged.
 pub table Problem  | message: Literal {
-  not_csv          | "it isn't valid CSV in UTF-8"
   not_utf8         | "it isn't valid UTF-8"
   bare_cr          | "a CR has no LF after it, and line endings have to be LF or CR LF"
   bad_quote        | "a quote is misplaced or never closed"
@@ -49,8 +48,21 @@ pub fn read(bytes: [u8]) -> Stream {
     any watts in result.samples { watts > 0 }
   }
 
-  text = bytes.utf8() else fail BadFile { line: line_of_bad_byte(bytes), problem: :not_csv }
-  read_rows(text) catch csv.ParseError(e) { fail BadFile { line: e.line, problem: :not_csv } }
+  text = bytes.utf8() else fail BadFile { line: line_of_bad_byte(bytes), problem: :not_utf8 }
+  read_rows(text) catch csv.ParseError(e) {
+    fail BadFile { line: e.line, problem: problem_of(e.kind) }
+  }
+}
+
+fn problem_of(kind: csv.ErrorKind) -> Problem {
+  match kind {
+    :bare_cr => :bare_cr
+    :bare_quote | :text_after_quote | :unclosed_quote => :bad_quote
+    :too_many_cells => :too_many_columns
+    :duplicate_column => :repeated_name
+    :wrong_cell_count => :wrong_cell_count
+    :row_too_long | :invalid_utf8 => panic("only a reader of lines or chunks reports these")
+  }
 }
 
 fn line_of_bad_byte(bytes: [u8]) -> Int {
