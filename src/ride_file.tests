@@ -56,6 +56,16 @@ test "a header has up to 1,000 columns, and repeats no name" {
   expect read("second,watts,lap,lap\n0,7,1,1") fails BadFile { line: 1, problem: :repeated_name }
 }
 
+test "second or watts named twice is a repeated name, whatever the case and spaces" {
+  again = each("Watts", "WATTS", " watts", "\"watts\t\"", "Second", " second ")
+  header = each("second,{again},watts", "{again},second,watts", "second,watts,{again}")
+  expect read("{header}\n0,0,200") fails BadFile { line: 1, problem: :repeated_name }
+}
+
+test "other names may differ in just their case or spaces" {
+  expect read("second,watts,hr,HR, hr\n0,200,140,140,140").samples == [200]
+}
+
 test "the longest ride and the highest power are accepted" {
   samples = samples_in("0,5000\n172799,5000")
   expect samples.size == 172_800 and samples.sum() == 10_000
