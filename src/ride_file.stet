@@ -43,6 +43,10 @@ pub fn read(bytes: [u8]) -> Stream {
     every row in table_in(bytes) { is_one_line(row) }
   }
 
+  // No other column could have been meant for the ones that were read.
+  claim if succeeds { is_named_once(table_in(bytes)[0], "second") }
+  claim if succeeds { is_named_once(table_in(bytes)[0], "watts") }
+
   // No file is taken for a ride unless the meter recorded some power.
   claim if succeeds {
     any watts in result.samples { watts > 0 }
@@ -183,6 +187,11 @@ spec fn is_good_header(header: [List<u8>]) -> Bool {
     and every at, name in header {
       name.size == 0 or every i in 0..at { header[i] != name }
     }
+}
+
+spec fn is_named_once(header: [List<u8>], name: [u8]) -> Bool {
+  column = column_of(header, name) else return false
+  every at, cell in header { at == column or not cell.trim().equals_no_case_ascii(name) }
 }
 
 spec fn is_good_row(row: [List<u8>], header: [List<u8>]) -> Bool {
