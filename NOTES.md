@@ -42,7 +42,7 @@
 - A file with a bad row is refused whole, with 400 `bad_ride_file` and its line. That includes a repeated second and a reading over 5,000 W. A file with no power is only refused for that if no row is bad, and is given no line. Rides with no power that are already stored stay, at 0.00.
 - In a quoted cell, a CR alone is a line break too.
 - A file with several faults is told of one. Bytes that aren't UTF-8 come first, and then the first bad row. In a row, a bad quote or line ending, the number of cells and an exactly repeated name come before a line break, and that before a bad `second` or `watts`. A misplaced quote is given its own line, which may be later than its row's first.
-- A header may have up to 1,000 columns, and can't have the same name twice. Case and surrounding spaces don't matter in `second` and `watts`, and the first column that matches is used.
+- Case and surrounding spaces don't matter in `second` and `watts`. Any number of a header's names may be empty.
 - Neither the file nor its samples are kept, only the ride's duration, its normalized power and a hash.
 - A ride lasts at most 48 hours, an upload is at most 20 MB, and a threshold is 20 to 1,000 W. A rider can have 20,000 rides, uploaded or entered, and 1,000 threshold changes, and one more gets 409. At that limit even a duplicate gets `too_many_rides`, but a file can still replace an entered ride.
 - Every coach sees every rider. A coach has no rides, and can't upload one. They can delete an entered ride, whoever entered it and even if it's corrected, but get 403 for an uploaded one and 404 for an unknown one. A rider gets 403 for making or undoing a correction, whatever the id. Another rider's data gets 404, as if it didn't exist.

@@ -71,6 +71,7 @@ A ride's `copies` points out other uploaded rides with exactly the same samples,
 ## Limits
 - A ride file has to be CSV in UTF-8, with LF or CR LF line endings. So convert a FIT or TCX file first. A spreadsheet's Latin-1 `°C` is refused even in a column that's ignored.
 - A refused file gets 400 `bad_ride_file`, which says what to mend and on which line. Each row needs as many cells as the header, which may have up to 1,000. A quote has to enclose a whole cell, and one inside it is doubled.
+- A header can't repeat a name. For `second` and `watts` that's whatever the case and surrounding spaces, so `second,Watts,watts` is refused, though `hr,HR` is allowed.
 - No cell may hold a line break, even in quotes, in the header or in a column that's ignored. A note of several lines can't be told from two stray quotes, which would lose the rows between them. The refusal has the line on which that row begins.
 - An upload's form takes only `day`, `file` and `replaces`, each once and in that spelling, and its address takes no parameter. Anything else gets 400, even if it's empty.
 - A file needs a sample above 0 W, however short it is. One that has none, as from a flat battery, gets 400 `bad_ride_file`, so enter that ride by hand.
@@ -88,7 +89,7 @@ NOTES.md has the finer rules, and the limits on sizes.
 The proofs cover how the numbers are worked out, from a file's bytes or from the rides and thresholds that were read from the database. They don't cover saving or reading the right ones, or who may see them, and they don't rule out a good request being refused. All of that is only tested.
 
 These are proved:
-- **The file.** The reader accepts every valid ride file, and no other. A ride has one sample for each second from its first row through its last. Each reading is on its own second, and every other second is zero watts. At least one sample is above 0 W, and no cell holds a line break. An upload's duration, normalized power and hash come from those samples. This relies on the CSV library's claims.
+- **The file.** The reader accepts every valid ride file, and no other. A ride has one sample for each second from its first row through its last. Each reading is on its own second, and every other second is zero watts. At least one sample is above 0 W, no cell holds a line break, and the header names `second` and `watts` once each. An upload's duration, normalized power and hash come from those samples. This relies on the CSV library's claims.
 - **Normalized power.** An uploaded ride has it exactly when it has 30 samples or more. It's the exact value to the nearest hundredth of a watt, from windows of exactly 30 samples. It's never above the ride's highest sample or below its lowest.
 - **Scores.** An uploaded ride is scored against the latest threshold that's dated on or before its day, or else the starting one. Its intensity and stress follow their formulas, correctly rounded, from its duration and the rounded normalized power that's shown. An hour at the threshold is 100. A dated threshold never changes the ledger before its own day.
 - **Entered rides.** An entered ride shows the intensity that was saved for it, and its stress follows the formula, correctly rounded.

@@ -123,9 +123,16 @@ fn check_one_line(row: [Text], line: Int) {
 }
 
 fn find_column(names: [Text], wanted: Str, line: Int) -> Int {
-  names.find_where(name => name.trim().equals_no_case_ascii(wanted))
+  column = names.find_where(name => is_named(name, wanted))
     else fail BadFile { line, problem: :missing_column }
+  if names.find_last_where(name => is_named(name, wanted)) != some(column) {
+    fail BadFile { line, problem: :repeated_name }
+  }
+
+  column
 }
+
+fn is_named(cell: Str, name: Str) -> Bool { cell.trim().equals_no_case_ascii(name) }
 
 fn parse_second(cell: Str, line: Int) -> Second {
   if cell.to_int() is some(number) and Second.of(number) is some(second) { return second }
@@ -182,8 +189,8 @@ spec fn is_csv(text: [u8]) -> Bool { csv.is_table(text, ',', 1_000) }
 
 spec fn is_good_header(header: [List<u8>]) -> Bool {
   is_one_line(header)
-    and column_of(header, "second") is not none
-    and column_of(header, "watts") is not none
+    and is_named_once(header, "second")
+    and is_named_once(header, "watts")
     and every at, name in header {
       name.size == 0 or every i in 0..at { header[i] != name }
     }
