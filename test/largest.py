@@ -36,6 +36,19 @@ def check_hostile_files(ann):
         expect(400, upload(ann, text))
 
 
+def check_faults_at_the_end(ann):
+    """Each fault only shows once nearly 20 MB have been read."""
+    def longest(watts):
+        return "second,watts,note\n" + "".join(f"{at},{watts},{'x' * 100}\n" for at in range(MAX_SECONDS))
+
+    assert "no power" in expect(400, upload(ann, longest(0)))
+    stray = longest(200).replace("x", '"', 1).rstrip() + '"'
+    assert "line 2: a cell can't hold a line break" in expect(400, upload(ann, stray))
+    assert f"line {MAX_SECONDS + 2}: the row has more or fewer" in expect(400, upload(ann, longest(200) + "1"))
+    empty_input = '\r\n--edge\r\nContent-Disposition: form-data; name="photo"; filename=""\r\n\r\n'
+    assert "day, file and replaces" in expect(400, upload(ann, longest(200) + empty_input))
+
+
 def check_quotas_are_apart(coach):
     """A teammate's full quotas don't count against Bo, or his refusal would give them away."""
     bo = join(coach, BO)
@@ -108,5 +121,6 @@ with server() as coach:
     ann = join(coach, ANN)
     check_longest_ride(ann["token"])
     check_hostile_files(ann["token"])
+    check_faults_at_the_end(ann["token"])
     check_longest_history(coach, ann["token"], ann["id"])
     check_most_by_hand(coach)
