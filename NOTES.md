@@ -1,8 +1,5 @@
 # Notes
 
-## Open questions
-- **Should a rider be told of a copy that's under another rider?** The ticket says that a copy may be under another rider, and doesn't say who is shown it. Showing it to a rider would break rule 6: it gives away a teammate's id and the day of their ride, and anyone with a file from the shared laptop could learn who else had uploaded it. So only coaches are shown those, and a rider's `copies` has just their own rides. A rider who picks a teammate's file gets no hint of it. To change that, rule 6 needs an exception.
-
 ## Rules that must always hold
 1. Every second of my ride counts once: a dropout is zero watts, and the sample count is the duration.
 2. My normalized power comes from averages of exactly the 30 samples ending at each second, and a ride shorter than 30 samples has none.

@@ -1,4 +1,5 @@
 # Reviews
+Each describes the program as it was then. Since then, items 3, 11 and 13 have been mended, and so has 12, apart from `second` in milliseconds. Item 5 is settled: only coaches are shown a copy under another rider.
 
 ## 2027-01-07, at 386aec1
 **No bug was found.** No request got a 5xx, and nothing panicked.
