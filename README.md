@@ -70,7 +70,7 @@ A ride's `copies` points out other uploaded rides with exactly the same samples,
 
 ## Limits
 - A ride file has to be CSV in UTF-8, with LF or CR LF line endings. So convert a FIT or TCX file first. A spreadsheet's Latin-1 `°C` is refused even in a column that's ignored.
-- A refused file gets 400 `bad_ride_file`, which says what to mend and on which line. Each row needs as many cells as the header, which may have up to 1,000. A quote has to enclose a whole cell, and one inside it is doubled.
+- A refused file gets 400 `bad_ride_file`, which says what to mend, and the line if a row is at fault. Each row needs as many cells as the header, which may have up to 1,000. A quote has to enclose a whole cell, and one inside it is doubled.
 - A header can't repeat a name. For `second` and `watts` that's whatever the case and surrounding spaces, so `second,Watts,watts` is refused, though `hr,HR` is allowed.
 - No cell may hold a line break, even in quotes, in the header or in a column that's ignored. A note of several lines can't be told from two stray quotes, which would lose the rows between them. The refusal has the line on which that row begins.
 - An upload's form takes only `day`, `file` and `replaces`, each once and in that spelling, and its address takes no parameter. Anything else gets 400, even if it's empty.

@@ -105,6 +105,7 @@ pub fn noted_hour(notes: [(Int, Str)]) -> Text {
   rows = List.filled_by(3_600, second => {
     "{second},200,{notes.first_where(note => note.0 == second)?.1 else ""}\n"
   })
+
   "second,watts,note\n" + rows.join("")
 }
 
