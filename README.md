@@ -82,6 +82,9 @@ A ride's `copies` points out other uploaded rides with exactly the same samples,
 - A build from before rides could be entered still starts on the database, but it counts entered rides as rest and ignores corrections.
 - Removing a rider deletes their training for good, and an address can't be changed. So a rider who loses both their password and their mailbox can only be added afresh, with no history.
 - Any coach can remove any other, and it can't be undone. Starting the server with `COACH_EMAIL` set to a removed coach's address doesn't bring them back: it logs a warning and serves as usual. So a coach who returns needs another address. The old one can still be added as a rider.
+- Restoring a backup lets a coach who was removed since then back in, so remove them again.
+- `COACH_EMAIL` may be an address that can't be mailed, and that coach then can't reset their password.
+- `/healthz` says `ok` even while the database is down.
 
 NOTES.md has the finer rules, and the limits on sizes.
 
