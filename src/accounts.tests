@@ -1,6 +1,8 @@
 import tasks
 import server/scenarios { checkpoint, wait }
-import ./team { coach, email_of, forget_password, join, mailed_code, password_of, with_server }
+import ./team {
+  coach, email_of, forget_password, join, mailed_code, password_of, rides_of, with_server,
+}
 
 with scenarios
 
@@ -43,10 +45,11 @@ test "a code sets only its own rider's password, and ends when they're removed" 
     bo_code = mailed_code(() => { _ = forget_password("bo") })
     expect team.choose_password(ann_code, new_password).status() == 204
     expect team.log_in(email_of("bo"), new_password).status() == 401
-    expect bo.client.get("{bo.path}/rides").status() == 200
+    expect rides_of(bo).status() == 200
 
     // The address may be someone else's by the time that it's added again.
-    expect coach().delete(bo.path).status() == 204 and team.invite("bo").status() == 201
+    expect coach().delete(bo.path).status() == 204
+      and team.invite(coach(), "bo@example.com").status() == 201
     expect team.choose_password(bo_code, new_password).status() == 403
   })
 }

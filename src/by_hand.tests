@@ -2,14 +2,11 @@
 // worked out. Each part goes on from the one before.
 import server/scenarios { Reply }
 import ./team {
-  Coach, Rider, add_coach, correct, correction, enter, entry, first_coach, join, set_threshold,
-  steady_file, upload, upload_replacing, with_server,
+  Coach, Rider, add_coach, correct, correction, enter, entry, fields, first_coach, join, ledger,
+  rides_of, set_threshold, steady_file, today, upload, upload_replacing, with_server, yesterday,
 }
 
 with scenarios
-
-const yesterday: Str = "2027-02-28"
-const today: Str = "2027-03-01"
 
 test "a race on a spare bike and a meter's spike are put right" {
   set_time_limit(5m)
@@ -24,20 +21,6 @@ test "a race on a spare bike and a meter's spike are put right" {
     ride_to_school(pat, bo)
   })
 }
-
-fn fields(reply: Reply, names: Str, prefix: Str = "") -> Text {
-  names.words().map(name => reply.json_at("{prefix}{name}")).join(" ")
-}
-
-fn ledger(rider: Rider) -> List<Text> {
-  reply = rider.client.get("{rider.path}/ledger")
-  expect reply.text_at("days.0.day") == yesterday
-  List.filled_by(reply.int_at("days.size"), at => {
-    fields(reply, "stress chronic_load acute_load stress_by_hand", "days.{at}.")
-  })
-}
-
-fn listed(rider: Rider) -> Reply { rider.client.get("{rider.path}/rides") }
 
 fn refusal(reply: Reply) -> Text { "{reply.status()} {reply.text_at("code")}" }
 
@@ -70,7 +53,7 @@ fn enter_bad_rides(pat: Coach, ann: Rider) {
     entry("2027-03-03"),
   ]
   for body in bodies { expect enter(ann.client, ann, body).status() == 400 }
-  expect listed(ann).int_at("items.size") == 1
+  expect rides_of(ann).int_at("items.size") == 1
 
   path = "/rides/{enter(ann.client, ann, entry(today, note: "é".repeat(200))).text_at("id")}"
   expect pat.client.delete(path).status() == 204 and pat.client.delete(path).status() == 404
@@ -99,8 +82,8 @@ fn correct_spike(pat: Coach, sam: Coach, ann: Rider) -> Text {
 fn lower_threshold(pat: Coach, ann: Rider, spiked: Str) {
   before = ledger(ann)
   expect set_threshold(ann, yesterday, 200).status() == 204 and ledger(ann) == before
-  expect fields(listed(ann), "threshold intensity stress", "items.1.") == "200 0.900 121.50"
-  expect fields(listed(ann), "intensity computed_stress stress", "items.0.")
+  expect fields(rides_of(ann), "threshold intensity stress", "items.1.") == "200 0.900 121.50"
+  expect fields(rides_of(ann), "intensity computed_stress stress", "items.0.")
     == "1.044 326.86 192.00"
 
   expect pat.client.delete("/rides/{spiked}/correction").status() == 204
@@ -109,12 +92,12 @@ fn lower_threshold(pat: Coach, ann: Rider, spiked: Str) {
 }
 
 fn fail_to_replace(ann: Rider, bo: Rider, race: Str, spiked: Str) {
-  (before, good) = ([listed(ann).body, listed(bo).body], steady_file(60, 200))
+  (before, good) = ([rides_of(ann).body, rides_of(bo).body], steady_file(60, 200))
   expect upload_replacing(ann.client, race, today, steady_file(60, 5_001)).status() == 400
   expect refusal(upload_replacing(ann.client, race, today, spiked_file())) == "409 duplicate_ride"
   expect refusal(upload_replacing(ann.client, spiked, today, good)) == "409 not_entered"
   expect upload_replacing(bo.client, race, today, good).status() == 404
-  expect [listed(ann).body, listed(bo).body] == before
+  expect [rides_of(ann).body, rides_of(bo).body] == before
 }
 
 fn replace_race(pat: Coach, ann: Rider, race: Str) {
@@ -124,7 +107,7 @@ fn replace_race(pat: Coach, ann: Rider, race: Str) {
   ride = upload_replacing(ann.client, race, yesterday, steady_file(5_400, 220))
   expect ride.status() == 201 and ride.text_at("id") != race
   expect fields(ride, "intensity stress note correction_note") == "1.100 181.50 null null"
-  expect listed(ann).int_at("items.size") == 2
+  expect rides_of(ann).int_at("items.size") == 2
   expect pat.client.get("{ann.path}/ledger.csv").body.lines() == [
     "day,stress,chronic_load,acute_load,stress_by_hand",
     "2027-02-28,181.50,4.32,25.93,0.00",

@@ -5,7 +5,7 @@ import server/scenarios {
 import server/test_db
 import ./team {
   Coach, Rider, add_coach, choose_password, coach_password, email_of, first_coach, forget_password,
-  invite, join, log_in, mailed_code, password_of, restart_with_coach, steady_file, upload,
+  hour, invite, join, log_in, mailed_code, password_of, restart_with_coach, rides_of, upload,
   with_server,
 }
 
@@ -22,7 +22,7 @@ test "the list has every coach in the order that they were added, and no rider" 
     expect pat.client.get("/coaches").body
       == `{"items":[{"id":"` + pat.id + `","email":"coach@example.com"}]}`
 
-    (sam, _, _) = (add_coach("sam"), join("ann"), invite("bo"))
+    (sam, _, _) = (add_coach("sam"), join("ann"), invite(pat.client, "bo@example.com"))
     for name in ["al", "zoe", "kim"] { _ = add_coach(name) }
     expect listed_by(sam) == ["coach", "sam", "al", "zoe", "kim"].map(name => email_of(name))
     expect pat.client.get("/coaches").text_at("items.1.id") == sam.id
@@ -38,32 +38,30 @@ test "only a coach sees the list" {
 
 fn Coach.remove(self, other: Coach) -> Reply { @client.delete("/coaches/{other.id}") }
 
-fn Coach.add_rider(self, name: Str) -> Reply {
-  rider = json.object().put("email", email_of(name)).put("starting_threshold", 200)
-  @client.post("/riders", rider.finish())
-}
-
 // Adds Ann, who rides for an hour at 200 W on the day that her threshold becomes 250 W.
 fn Coach.train_ann(self) -> Rider {
-  code = mailed_code(() => { expect @add_rider("ann").status() == 201 })
+  code = mailed_code(() => {
+    expect invite(@client, "ann@example.com", 200).status() == 201
+  })
+
   ann = team.accept_invitation("ann", code)
   expect @client.put("{ann.path}/thresholds/2027-03-01", `{"watts":250}`).status() == 204
-  expect upload(ann.client, "2027-03-01", steady_file(3_600, 200)).status() == 201
+  expect upload(ann.client, "2027-03-01", hour()).status() == 201
   ann
 }
 
 test "only a coach removes a coach, and only another coach is removed" {
   with_server(() => {
     (pat, sam, ann) = (first_coach(), add_coach("sam"), join("ann"))
-    (ann_id, bo_id) = (ann.path.trim_prefix("/riders/"), invite("bo").text_at("id"))
-    for id in [sam.id[..], ann_id, "unknown"] {
+    bo_id = invite(pat.client, "bo@example.com").text_at("id")
+    for id in [sam.id[..], ann.id, "unknown"] {
       expect ann.client.delete("/coaches/{id}").status() == 403
       expect anonymous().delete("/coaches/{id}").status() == 401
     }
 
     own = pat.remove(pat)
     expect own.status() == 409 and own.text_at("code") == "own_account"
-    for id in [ann_id, bo_id[..], "unknown", pat.id.upper_ascii()[..]] {
+    for id in [ann.id, bo_id[..], "unknown", pat.id.upper_ascii()[..]] {
       expect pat.client.delete("/coaches/{id}").status() == 404
     }
 
@@ -98,7 +96,7 @@ test "each session of a removed coach gets 401 from every route that isn't publi
     for session in sessions { expect session.get("{ann.path}/ledger").status() == 200 }
 
     expect pat.remove(sam).status() == 204
-    values: List<Text> = [ann.path.trim_prefix("/riders/"), pat.id, "2027-03-01"]
+    values: List<Text> = [ann.id, pat.id, "2027-03-01"]
     routes = served_routes().filter(((_, pattern)) => not public_routes.has(pattern))
     expect routes.size >= 15
     for (method, pattern) in routes {
@@ -145,7 +143,7 @@ test "the riders that a removed coach added keep their accounts, training and in
   with_server(() => {
     (pat, sam, kim) = (first_coach(), add_coach("sam"), add_coach("kim"))
     ann = sam.train_ann()
-    bo_code = mailed_code(() => { _ = sam.add_rider("bo") })
+    bo_code = mailed_code(() => { _ = invite(sam.client, "bo@example.com") })
 
     before = rows_of_others()
     expect pat.remove(sam).status() == 204
@@ -169,7 +167,7 @@ test "what a removed coach entered or corrected stays" {
 
     before = rows_of_others()
     expect pat.remove(sam).status() == 204 and rows_of_others() == before
-    expect ann.client.get("{ann.path}/rides").json_at("items.1") == corrected.body
+    expect rides_of(ann).json_at("items.1") == corrected.body
   })
 }
 
@@ -177,7 +175,8 @@ test "mail that's waiting when a coach is removed still reaches their rider, and
   with_server(() => {
     (pat, sam) = (first_coach(), add_coach("sam"))
     set_peer("smtp", :down)
-    expect sam.add_rider("bo").status() == 201 and forget_password("sam").status() == 202
+    expect invite(sam.client, "bo@example.com").status() == 201
+      and forget_password("sam").status() == 202
     wait(2s)
     expect pat.remove(sam).status() == 204
 
@@ -206,7 +205,7 @@ test "a removed coach who's added as a rider is only a rider" {
     old_code = mailed_code(() => { _ = forget_password("sam") })
     expect pat.remove(coach_sam).status() == 204
 
-    code = mailed_code(() => { expect pat.add_rider("sam").status() == 201 })
+    code = mailed_code(() => { expect invite(pat.client, "sam@example.com").status() == 201 })
     expect choose_password(old_code, password_of("sam")).status() == 403
     sam = team.accept_invitation("sam", code)
     restart_with_coach(email_of("sam"))

@@ -1,6 +1,9 @@
 import tasks
 import server/scenarios { Reply, TestClient }
-import ./team { Rider, coach, correct, enter, entry, join, steady_file, upload, with_server }
+import ./team {
+  Rider, coach, correct, enter, entry, hour, join, steady_file, today, today_plus, upload,
+  with_server, yesterday,
+}
 
 with scenarios
 
@@ -9,8 +12,7 @@ data Sent { reply: Reply, id: Text, rider_id: Text, day: Text }
 
 fn Sent.of(rider: Rider, reply: Reply) -> Sent {
   expect reply.status() == 201
-  rider_id = rider.path.trim_prefix("/riders/")
-  Sent { reply, id: reply.text_at("id"), rider_id, day: reply.text_at("day") }
+  Sent { reply, id: reply.text_at("id"), rider_id: rider.id, day: reply.text_at("day") }
 }
 
 fn send(rider: Rider, day: Str, file: Str = "second,watts\n0,100\n") -> Sent {
@@ -119,39 +121,34 @@ test "files from the team's laptop go in under the wrong days and riders" {
     clear_up(pat, ann, bos, first, second)
     five = send_all_week(pat, ann, first)
 
-    replacement = team.upload_replacing(ann.client, rollers, days_ago(0), hour())
+    replacement = team.upload_replacing(ann.client, rollers, today, hour())
     expect replacement.status() == 201 and replacement.json_at("copies") == five
   })
 }
 
-fn days_ago(count: Int) -> Text {
-  if count == 0 { "2027-03-01" } else { "2027-02-{29 - count}" }
-}
-
-fn hour() -> Text { steady_file(3_600, 200) }
-
 fn send_twice(pat: TestClient, ann: Rider) -> (Sent, Sent) {
-  first = send(ann, days_ago(1), hour())
+  first = send(ann, yesterday, hour())
   expect first.reply.json_at("stress") == "64.00" and first.reply.json_at("copies") == "[]"
-  second = send(ann, days_ago(0), hour())
+  second = send(ann, today, hour())
   expect second.reply.json_at("copies") == as_json([first])
   expect listed(pat, first) == as_json([second]) and listed(pat, second) == as_json([first])
   expect pat.get("{ann.path}/ledger").json_at("days.1")
     == `{"day":"2027-03-01","stress":64.00,"chronic_load":3.01,"acute_load":16.98,"stress_by_hand":0.00}`
 
-  again = upload(ann.client, days_ago(0), hour())
+  again = upload(ann.client, today, hour())
   expect again.status() == 409 and again.text_at("code") == "duplicate_ride"
   (first, second)
 }
 
 // Returns the id of today's entered ride.
 fn send_lookalikes(pat: TestClient, ann: Rider) -> Text {
-  near = send(ann, days_ago(0), hour().replace("\n1800,200\n", "\n1800,201\n"))
+  near = send(ann, today, hour().replace("\n1800,200\n", "\n1800,201\n"))
   expect near.reply.int_at("seconds") == 3_600
   expect near.reply.json_at("normalized_power") == "200.00"
 
-  entered =
-    [1, 0].map(ago => Sent.of(ann, enter(pat, ann, entry(days_ago(ago), 3_600, "0.8", "Rollers"))))
+  entered = [1, 0].map(
+    ago => Sent.of(ann, enter(pat, ann, entry(today_plus(-ago), 3_600, "0.8", "Rollers")))
+  )
   for ride in entered + [near] {
     expect ride.reply.json_at("copies") == "[]" and listed(pat, ride) == "[]"
   }
@@ -160,13 +157,13 @@ fn send_lookalikes(pat: TestClient, ann: Rider) -> Text {
 }
 
 fn send_dropouts(pat: TestClient, ann: Rider) {
-  blank = send(ann, days_ago(3), "second,watts\n0,100\n1,\n2,100\n")
-  skipped = send(ann, days_ago(2), "second,watts\n500,100\n502,100\n")
+  blank = send(ann, today_plus(-3), "second,watts\n0,100\n1,\n2,100\n")
+  skipped = send(ann, today_plus(-2), "second,watts\n500,100\n502,100\n")
   expect listed(pat, blank) == as_json([skipped]) and listed(pat, skipped) == as_json([blank])
 }
 
 fn send_as_bo(pat: TestClient, bo: Rider, first: Sent, second: Sent) -> Sent {
-  bos = send(bo, days_ago(2), hour())
+  bos = send(bo, today_plus(-2), hour())
   expect pat.get("{bo.path}/rides").json_at("items.0.stress") == "100.00"
   expect listed(pat, bos) == as_json([first, second])
   expect listed(pat, first) == as_json([bos, second])
@@ -184,7 +181,7 @@ fn clear_up(pat: TestClient, ann: Rider, bos: Sent, first: Sent, second: Sent) {
 
 // Returns the copies of yesterday's hour.
 fn send_all_week(pat: TestClient, ann: Rider, first: Sent) -> Text {
-  earliest_first = List.filled_by(6, at => send(ann, days_ago(2 + at), hour())).reversed()
+  earliest_first = List.filled_by(6, at => send(ann, today_plus(-2 - at), hour())).reversed()
   expect listed(pat, first) == as_json(earliest_first[..5])
   expect listed(pat, earliest_first[0]) == as_json(earliest_first[1..])
   listed(pat, first)

@@ -2,7 +2,8 @@ import tasks
 import server/scenarios { anonymous }
 import server/test_db
 import ./team {
-  coach, correct, correction, enter, entry, join, set_threshold, steady_file, upload, with_server,
+  coach, correct, correction, enter, entry, join, ledger, rides_of, set_threshold, steady_file,
+  upload, with_server,
 }
 
 with scenarios
@@ -20,18 +21,18 @@ test "a correction is the ride's stress whatever the threshold, until it's undon
       )
 
     _ = set_threshold(ann, "2027-03-01", 125)
-    expect ann.client.get("{ann.path}/rides")
+    expect rides_of(ann)
       .json_at("items.0")
       .ends_with(
         `"threshold":125,"intensity":2.000,"stress":8.50,"source":"file",`
           + `"note":null,"computed_stress":40.00,"correction_note":"Meter spike","copies":[]}`
       )
-    expect ann.client.get("{ann.path}/ledger").json_at("days.0.stress") == "8.50"
+    expect ledger(ann, "stress") == ["8.50"]
 
     expect coach().delete("/rides/{id}/correction").status() == 204
     expect coach().delete("/rides/{id}/correction").status() == 404
-    expect ann.client.get("{ann.path}/rides").json_at("items.0.correction_note") == "null"
-    expect ann.client.get("{ann.path}/ledger").json_at("days.0.stress") == "40.00"
+    expect rides_of(ann).json_at("items.0.correction_note") == "null"
+    expect ledger(ann, "stress") == ["40.00"]
   })
 }
 
@@ -42,7 +43,7 @@ test "a ride that's sent again keeps its correction, and one that's deleted lose
     id = send_ride(ann, is_entered).text_at("id")
     corrected = correct(id, "0")
     expect send_ride(ann, is_entered).text_at("code") == "duplicate_ride"
-    expect ann.client.get("{ann.path}/rides").json_at("items") == "[{corrected.body}]"
+    expect rides_of(ann).json_at("items") == "[{corrected.body}]"
 
     if is_entered {
       expect coach().delete("/rides/{id}").status() == 204
@@ -84,7 +85,7 @@ test "a rider gets 403 whatever the id, and a coach 404 for an unknown ride" {
       expect coach().delete("/rides/{asked}/correction").status() == 404
     }
 
-    expect ann.client.get("{ann.path}/rides").json_at("items.0") == corrected.body
+    expect rides_of(ann).json_at("items.0") == corrected.body
   })
 }
 
@@ -118,7 +119,7 @@ test "its rider can't delete a ride until its correction is undone" {
     refusal = ann.client.delete("/rides/{id}")
     expect refusal.status() == 409 and refusal.text_at("code") == "corrected_ride"
     expect bo.client.delete("/rides/{id}").status() == 404
-    expect ann.client.get("{ann.path}/rides").json_at("items") == "[{corrected.body}]"
+    expect rides_of(ann).json_at("items") == "[{corrected.body}]"
 
     expect coach().delete("/rides/{id}/correction").status() == 204
     expect ann.client.delete("/rides/{id}").status() == 204

@@ -2,7 +2,8 @@ import tasks
 import server/scenarios { anonymous }
 import server/test_db
 import ./team {
-  coach, enter, entry, first_coach, join, set_threshold, steady_file, upload, with_server,
+  coach, enter, entry, first_coach, join, ledger, rides_of, set_threshold, steady_file, upload,
+  with_server,
 }
 
 with scenarios
@@ -20,7 +21,7 @@ test "an entered ride is scored from its intensity, listed and counted in the le
     expect set_threshold(ann, "2027-02-28", 200).status() == 204
     expect coach().get("{ann.path}/rides").json_at("items.0")
       == ride.body.replace(`"threshold":250`, `"threshold":200`)
-    expect ann.client.get("{ann.path}/ledger").json_at("days.0.stress") == "121.50"
+    expect ledger(ann, "stress") == ["121.50", "0.00"]
   })
 }
 
@@ -36,8 +37,7 @@ test "only its rider or a coach enters a ride, and only for a rider" {
 
     expect test_db.rows("select id from ride").is_empty()
     expect enter(pat.client, ann, ride).status() == 201
-    expect [ann, bo].map(rider => rider.client.get("{rider.path}/rides").int_at("items.size"))
-      == [1, 0]
+    expect [ann, bo].map(rider => rides_of(rider).int_at("items.size")) == [1, 0]
   })
 }
 

@@ -4,7 +4,7 @@ import server/request_search
 import server/scenarios
 import server/test_db
 import ./team {
-  coach, coach_email, coach_password, correct, enter, entry, join, log_in, set_threshold,
+  coach, coach_email, coach_password, correct, enter, entry, join, ledger, log_in, set_threshold,
   steady_file, upload, with_server,
 }
 
@@ -27,7 +27,7 @@ test "a ride counts once, whatever fails while it's uploaded and the rider tries
     first = simulate(() => upload(ann.client, "2027-03-01", file))
     again = upload(ann.client, "2027-03-01", file).status()
     expect again == 409 or (again == 201 and first.end is not :status(201))
-    expect ann.client.get("{ann.path}/ledger").json_at("days.0.stress") == "1.00"
+    expect ledger(ann, "stress") == ["1.00"]
   })
 }
 

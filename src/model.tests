@@ -1,10 +1,10 @@
 // Runs the server beside a plain model. This covers what the proofs stop at: what each statement
 // saves and fetches, and how the numbers are written as JSON and CSV.
 import json
-import time { Date }
 import server/scenarios { Reply, TestClient, day, kill, start, wait }
 import ./team {
-  Rider, coach, correct, enter, entry, join, set_threshold, steady_file, upload, with_server,
+  Rider, coach, correct, enter, entry, join, rides_of, set_threshold, steady_file, today_plus,
+  upload, with_server,
 }
 
 with scenarios
@@ -59,10 +59,6 @@ data ModelRide {
 
 data Model { rides: List<ModelRide> = [], starting: Int = 250, changes: Map<Int, Int> = Map() }
 
-fn date(offset: Int) -> Text {
-  "{Date { year: 2027, month: 3, day: 1 }.plus_days(offset) else panic("it's near")}"
-}
-
 fn Model.threshold(self, on_day: Int) -> Int {
   var watts = @starting
   for earlier in -2..=on_day { watts = @changes.get(earlier) else watts }
@@ -109,7 +105,7 @@ fn Model.ledger(self, today: Int) -> List<Text> {
     chronic = (41 * chronic + 10_000 * stress) / 42
     acute = (6 * acute + 10_000 * stress) / 7
     shown = [stress, (chronic + 5_000) / 10_000, (acute + 5_000) / 10_000, by_hand]
-    rows.push("{date(on_day)},{shown.map(n => two_places(n)).join(",")}")
+    rows.push("{today_plus(on_day)},{shown.map(n => two_places(n)).join(",")}")
   }
 
   rows
@@ -158,13 +154,13 @@ fn copies_of(ride: ModelRide, owners: [Rider], models: [Model]) -> Text {
     for other in model.rides {
       if ride.is_entered or other.is_entered or other.id == ride.id { continue }
       if other.seconds == ride.seconds and other.level == ride.level {
-        found.push((other.day, other.id, owners[at].path.trim_prefix("/riders/")))
+        found.push((other.day, other.id, owners[at].id))
       }
     }
   }
 
   items = found.sorted().first_items(5).map(((on_day, id, rider_id)) => {
-    json.object().put("id", id).put("rider_id", rider_id).put("day", date(on_day)).finish()
+    json.object().put("id", id).put("rider_id", rider_id).put("day", today_plus(on_day)).finish()
   })
 
   "[{items.join(",")}]"
@@ -172,7 +168,7 @@ fn copies_of(ride: ModelRide, owners: [Rider], models: [Model]) -> Text {
 
 fn expect_same_copies(riders: [Rider], models: [Model]) {
   for who, rider in riders {
-    (own, coachs) = (rider.client.get("{rider.path}/rides"), coach().get("{rider.path}/rides"))
+    (own, coachs) = (rides_of(rider), coach().get("{rider.path}/rides"))
     for at, ride in models[who].listed() {
       expect own.json_at("items.{at}.copies") == copies_of(ride, [rider], [models[who]])
       expect coachs.json_at("items.{at}.copies") == copies_of(ride, riders, models)
@@ -192,18 +188,20 @@ fn play(actions: [Action]) {
       match action {
         :ride(who, offset, length, level) => {
           (seconds, watts) = (length.seconds, level.watts)
-          reply = upload(riders[Int(who)].client, date(offset), steady_file(seconds, watts))
+          reply = upload(riders[Int(who)].client, today_plus(offset), steady_file(seconds, watts))
           models[Int(who)].add(ModelRide { day: offset, seconds, level: watts }, reply)
         }
         :entered_ride(who, sender, offset, level) => {
           rider = riders[Int(who)]
-          reply = enter(sender.client(rider), rider, entry(date(offset), 300, "0.{level.watts}"))
+          reply =
+            enter(sender.client(rider), rider, entry(today_plus(offset), 300, "0.{level.watts}"))
           new = ModelRide { day: offset, seconds: 300, level: level.watts, is_entered: true }
           models[Int(who)].add(new, reply)
         }
         :replace_oldest(who, offset, level) => if models[Int(who)].rides.first() is some(oldest) {
           file = steady_file(300, level.watts)
-          reply = team.upload_replacing(riders[Int(who)].client, oldest.id, date(offset), file)
+          reply =
+            team.upload_replacing(riders[Int(who)].client, oldest.id, today_plus(offset), file)
           if oldest.is_entered {
             new = ModelRide { day: offset, seconds: 300, level: level.watts }
             if not models[Int(who)].has(new) { _ = models[Int(who)].rides.remove(0) }
@@ -230,11 +228,12 @@ fn play(actions: [Action]) {
           if status == 204 { _ = models[Int(who)].rides.remove(0) }
         }
         :set_change(who, offset, level) => {
-          expect set_threshold(riders[Int(who)], date(offset), level.watts).status() == 204
+          expect set_threshold(riders[Int(who)], today_plus(offset), level.watts).status() == 204
           models[Int(who)].changes[offset] = level.watts
         }
         :remove_change(who, offset) => {
-          status = coach().delete("{riders[Int(who)].path}/thresholds/{date(offset)}").status()
+          status =
+            coach().delete("{riders[Int(who)].path}/thresholds/{today_plus(offset)}").status()
           expect status
             == if models[Int(who)].changes.swap_remove(offset) is none { 404 } else { 204 }
         }

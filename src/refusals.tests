@@ -3,14 +3,11 @@
 import multipart
 import server/scenarios { Reply }
 import ./team {
-  Rider, coach, correct, enter, entry, join, noted_hour, post_form, steady_file, upload,
-  upload_replacing, with_server,
+  Rider, coach, correct, enter, entry, hour, join, ledger, noted_hour, post_form, rides_of,
+  steady_file, today, upload, upload_replacing, with_server, yesterday,
 }
 
 with scenarios
-
-const yesterday: Str = "2027-02-28"
-const today: Str = "2027-03-01"
 
 test "a flat battery, a slip in a form and a damaged file cost no ride and no correction" {
   set_time_limit(5m)
@@ -27,19 +24,10 @@ test "a flat battery, a slip in a form and a damaged file cost no ride and no co
   })
 }
 
-fn hour() -> Text { steady_file(3_600, 200) }
-
 fn enter_hour(rider: Rider, note: Str) -> Text {
   ride = enter(rider.client, rider, entry(today, 3_600, "0.8", note))
   expect ride.status() == 201 and ride.json_at("stress") == "64.00"
   ride.text_at("id")
-}
-
-// Returns these columns of the ledger's only day.
-fn ledger(rider: Rider, columns: Str) -> Text {
-  reply = rider.client.get("{rider.path}/ledger")
-  expect reply.int_at("days.size") == 1 and reply.text_at("days.0.day") == today
-  columns.words().map(column => reply.json_at("days.0.{column}")).join(" ")
 }
 
 fn bad_file_reason(reply: Reply) -> Text {
@@ -60,7 +48,7 @@ fn ride_with_flat_battery(ann: Rider) -> Text {
     expect bad_file_reason(upload(ann.client, today, file)) == no_power
   }
 
-  expect ledger(ann, "stress stress_by_hand chronic_load acute_load") == "64.00 64.00 1.52 9.14"
+  expect ledger(ann, "stress stress_by_hand chronic_load acute_load") == ["64.00 64.00 1.52 9.14"]
   entered
 }
 
@@ -79,10 +67,10 @@ fn misplace_replaces(ann: Rider, entered: Str) -> Text {
   }
 
   expect post_form(ann.client, [day, file], "/rides?replaces={entered}").status() == 400
-  expect ann.client.get("{ann.path}/rides").int_at("items.size") == 2
+  expect rides_of(ann).int_at("items.size") == 2
 
   ride = upload_replacing(ann.client, entered, today, hour())
-  expect ride.status() == 201 and ledger(ann, "stress stress_by_hand") == "64.00 0.00"
+  expect ride.status() == 201 and ledger(ann, "stress stress_by_hand") == ["64.00 0.00"]
   ride.text_at("id")
 }
 
@@ -91,7 +79,7 @@ fn delete_corrected_upload(ann: Rider, bo: Rider, id: Str) {
   expect_no_delete(ann, id)
   expect bo.client.delete("/rides/{id}").status() == 404
   expect coach().delete("/rides/{id}").status() == 403
-  expect ledger(ann, "stress chronic_load acute_load") == "40.00 0.95 5.71"
+  expect ledger(ann, "stress chronic_load acute_load") == ["40.00 0.95 5.71"]
 
   expect coach().delete("/rides/{id}/correction").status() == 204
   expect ann.client.delete("/rides/{id}").status() == 204
@@ -106,7 +94,7 @@ fn delete_corrected_entries(ann: Rider) {
 
   expect coach().delete("/rides/{rollers}").status() == 204
   expect upload_replacing(ann.client, track, today, hour()).status() == 201
-  expect ledger(ann, "stress stress_by_hand") == "64.00 0.00"
+  expect ledger(ann, "stress stress_by_hand") == ["64.00 0.00"]
 }
 
 fn send_notes(bo: Rider) {

@@ -8,7 +8,10 @@ with scenarios
 test "a rider is added by address, and joins with the code that's mailed there" {
   with_server(() => {
     since = checkpoint()
-    code = mailed_code(() => { expect invite("ann").text_at("email") == "ann@example.com" })
+    code = mailed_code(() => {
+      expect invite(coach(), "ann@example.com").text_at("email") == "ann@example.com"
+    })
+
     expect since.places_reached(code) == [:mail("ann@example.com")]
     expect coach().get("/riders").json_at("items.0.has_joined") == "false"
     expect log_in(email_of("ann"), password_of("ann")).status() == 401
@@ -22,8 +25,8 @@ test "a rider is added by address, and joins with the code that's mailed there" 
 
 test "an invitation lasts a week, and a new one replaces it" {
   with_server(() => {
-    first = mailed_code(() => { _ = invite("ann") })
-    second = mailed_code(() => { _ = invite("ann") })
+    first = mailed_code(() => { _ = invite(coach(), "ann@example.com") })
+    second = mailed_code(() => { _ = invite(coach(), "ann@example.com") })
     expect choose_password(first, password_of("ann")).status() == 403
     kill()
     wait(day * 8)
@@ -37,26 +40,24 @@ test "an invitation lasts a week, and a new one replaces it" {
 test "a rider needs an unused address and a possible threshold" {
   with_server(() => {
     _ = join("ann")
-    expect invite("ANN").status() == 409 and invite("coach").status() == 409
-    expect invite("not an address").status() == 400
-    expect invite("bo", 19).status() == 400 and invite("bo", 1_001).status() == 400
+    expect invite(coach(), "ANN@example.com").status() == 409
+      and invite(coach(), "coach@example.com").status() == 409
+    expect invite(coach(), "not an address@example.com").status() == 400
+    expect invite(coach(), "bo@example.com", 19).status() == 400
+      and invite(coach(), "bo@example.com", 1_001).status() == 400
     expect coach().get("/riders").int_at("items.size") == 1
   })
-}
-
-fn add_address(email: Str) -> Reply {
-  coach().post("/riders", json.object().put("email", email).put("starting_threshold", 250).finish())
 }
 
 test "a rider is only added if a code can be mailed to their address" {
   with_server(() => {
     for email in ["ann@-example.com", "ann@example-.com", "an%n@example.com", "an!n@example.com"] {
-      expect add_address(email).status() == 400
+      expect invite(coach(), email).status() == 400
     }
 
     expect coach().get("/riders").int_at("items.size") == 0
     for email in ["o'brien+bike@example.com", "a..b@example.com", "ann@müller.example"] {
-      code = mailed_code(() => { expect add_address(email).status() == 201 })
+      code = mailed_code(() => { expect invite(coach(), email).status() == 201 })
       expect choose_password(code, password_of("ann")).status() == 204
     }
   })
@@ -85,7 +86,7 @@ test "a rider who's removed is shut out" {
 
 test "a coach's id isn't a rider's, so they can't be removed as one" {
   with_server(() => {
-    id = log_in(team.coach_email, team.coach_password).text_at("id")
+    id = team.first_coach().id
     expect coach().delete("/riders/{id}").status() == 404
     expect coach().get("/riders").status() == 200
   })

@@ -2,8 +2,8 @@ import tasks
 import server/scenarios { anonymous }
 import server/test_db
 import ./team {
-  Rider, coach, correct, enter, entry, join, post_form, set_threshold, steady_file, upload,
-  upload_replacing, with_server,
+  Rider, coach, correct, enter, entry, join, ledger, post_form, rides_of, set_threshold,
+  steady_file, upload, upload_replacing, with_server,
 }
 
 with scenarios
@@ -106,7 +106,7 @@ test "only its rider deletes an uploaded ride, which can then be uploaded again"
     path = "/rides/{upload(ann.client, "2027-03-01", file).text_at("id")}"
     expect join("bo").client.delete(path).status() == 404 and coach().delete(path).status() == 403
     expect ann.client.delete(path).status() == 204
-    expect ann.client.get("{ann.path}/rides").int_at("items.size") == 0
+    expect rides_of(ann).int_at("items.size") == 0
     expect upload(ann.client, "2027-03-01", file).status() == 201
   })
 }
@@ -122,17 +122,13 @@ test "removing a rider deletes their training, and nobody else's" {
     expect coach().delete(ann.path).status() == 204
     expect test_db.rows("select id from ride").size == 1
     expect test_db.rows("select day from threshold_change").size == 1
-    expect bo.client.get("{bo.path}/rides").int_at("items.0.threshold") == 260
+    expect rides_of(bo).int_at("items.0.threshold") == 260
   })
 }
 
 // Its stress is 100.
 fn enter_race(rider: Rider) -> Text {
   enter(rider.client, rider, entry("2027-03-01")).text_at("id")
-}
-
-fn stress_today(rider: Rider) -> Text {
-  rider.client.get("{rider.path}/ledger").json_at("days.0.stress")
 }
 
 test "a file takes the place of an entered ride and its correction, on the file's own day" {
@@ -143,7 +139,7 @@ test "a file takes the place of an entered ride and its correction, on the file'
 
     ride = upload_replacing(ann.client, entered, "2027-03-01", file)
     expect ride.status() == 201 and ride.text_at("id") != entered
-    expect ann.client.get("{ann.path}/rides").json_at("items") == "[{ride.body}]"
+    expect rides_of(ann).json_at("items") == "[{ride.body}]"
     expect ann.client.get("{ann.path}/ledger").json_at("days")
       == `[{"day":"2027-03-01","stress":1.00,"chronic_load":0.02,"acute_load":0.14,"stress_by_hand":0.00}]`
   })
@@ -200,7 +196,7 @@ test "when two uploads replace one ride at once, one gets 404" {
     }))
 
     expect statuses.sorted() == [201, 404]
-    expect stress_today(ann) == "{seconds[if statuses[0] == 201 { 0 } else { 1 }] / 36}.00"
+    expect ledger(ann, "stress") == ["{seconds[if statuses[0] == 201 { 0 } else { 1 }] / 36}.00"]
   })
 }
 
@@ -213,11 +209,11 @@ test "a ledger that's read during a replacement has exactly one of the two rides
       only: [],
       () => tasks.all(
         () => upload_replacing(ann.client, entered, "2027-03-01", steady_file(36, 250)).status(),
-        () => List.filled_by(3, _ => stress_today(ann)),
+        () => List.filled_by(3, _ => ledger(ann, "stress")),
       ),
     )
 
-    expect status == 201 and read.all(stress => stress == "100.00" or stress == "1.00")
+    expect status == 201 and read.all(stress => stress == ["100.00"] or stress == ["1.00"])
   })
 }
 
@@ -227,11 +223,11 @@ test "exactly one of the two rides is left, whatever fails during a replacement"
     (ann, file) = (join("ann"), steady_file(36, 250))
     entered = enter_race(ann)
     first = simulate(() => upload_replacing(ann.client, entered, "2027-03-01", file))
-    left = stress_today(ann)
-    expect left == "1.00" or (left == "100.00" and first.end is not :status(201))
+    left = ledger(ann, "stress")
+    expect left == ["1.00"] or (left == ["100.00"] and first.end is not :status(201))
 
     again = upload_replacing(ann.client, entered, "2027-03-01", file).status()
-    expect again == (if left == "1.00" { 404 } else { 201 }) and stress_today(ann) == "1.00"
+    expect again == (if left == ["1.00"] { 404 } else { 201 }) and ledger(ann, "stress") == ["1.00"]
   })
 }
 
@@ -251,7 +247,7 @@ test "a file with no power is refused, and leaves the ride that it was sent to r
     }
 
     expect test_db.rows("select id from ride") == [[some(entered)]]
-    expect stress_today(ann) == "100.00"
+    expect ledger(ann, "stress") == ["100.00"]
   })
 }
 
@@ -269,7 +265,7 @@ test "an upload whose `replaces` is misspelled or in the address is refused" {
       expect refusal.status() == 400 and refusal.contains("day, file and replaces")
     }
 
-    expect stress_today(ann) == "100.00"
+    expect ledger(ann, "stress") == ["100.00"]
   })
 }
 
@@ -319,10 +315,10 @@ test "whatever else an upload carries, it's used or the upload is refused" {
     expect test_db.rows("select id from ride") == [[some(entered)]]
 
     status = upload_with(ann, parts, "replaces", carrier, entered).status()
-    expect (status, stress_today(ann)) == match carrier {
-      :field if not has_replaces => (201, "1.00")
-      :empty_field if not has_replaces => (404, "100.00")
-      else => (400, "100.00")
+    expect (status, ledger(ann, "stress")) == match carrier {
+      :field if not has_replaces => (201, ["1.00"])
+      :empty_field if not has_replaces => (404, ["100.00"])
+      else => (400, ["100.00"])
     }
   })
 }

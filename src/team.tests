@@ -1,8 +1,9 @@
 // Helpers for scenes, which run the real server beside an empty database, on a simulated network
-// and clock. Each scene begins on Monday 2027-03-01.
+// and clock. Each scene begins on Monday 2027-03-01, which these call today.
 import json
 import multipart
 import sql
+import time { Date }
 import server/db { Schema }
 import server/scenarios {
   Reply, TestClient, anonymous, as_user, becomes_true, checkpoint, last_as_reply,
@@ -14,6 +15,13 @@ import ./main
 
 pub const coach_email: Str = "coach@example.com"
 pub const coach_password: Str = "a whistle and a stopwatch"
+
+pub const yesterday: Str = "2027-02-28"
+pub const today: Str = "2027-03-01"
+
+pub fn today_plus(days: Int) -> Text {
+  "{Date.parse(today)?.plus_days(days) else panic("it's near")}"
+}
 
 pub fn with_server(scene: fn()) { with_old_database(database.Migrations.steps, [], scene) }
 
@@ -32,33 +40,31 @@ pub fn log_in(email: Str, password: Str) -> Reply {
   anonymous().post("/login", json.object().put("email", email).put("password", password).finish())
 }
 
-pub fn coach() -> TestClient {
-  as_user("coach").with_login(log_in(coach_email, coach_password))
-}
-
 pub fn email_of(name: Str) -> Text { "{name}@example.com" }
 pub fn password_of(name: Str) -> Text { "{name} rides up hills" }
 
 pub data Coach { client: TestClient, id: Text }
 
-// Logs in the coach that the server was first started with.
-pub fn first_coach() -> Coach {
-  login = log_in(coach_email, coach_password)
-  Coach { client: as_user("coach").with_login(login), id: login.text_at("id") }
-}
-
-pub fn restart_with_coach(email: Str) { start(["COACH_EMAIL={email}"]) }
-
 // Every coach has the same password.
-pub fn add_coach(name: Str) -> Coach {
-  restart_with_coach(email_of(name))
+fn log_in_coach(name: Str) -> Coach {
   login = log_in(email_of(name), coach_password)
   Coach { client: as_user(name).with_login(login), id: login.text_at("id") }
 }
 
-pub fn invite(name: Str, threshold: Int = 250) -> Reply {
-  rider = json.object().put("email", email_of(name)).put("starting_threshold", threshold)
-  coach().post("/riders", rider.finish())
+// Logs in the coach that the server was first started with. Most scenes need only their client.
+pub fn first_coach() -> Coach { log_in_coach("coach") }
+pub fn coach() -> TestClient { first_coach().client }
+
+pub fn restart_with_coach(email: Str) { start(["COACH_EMAIL={email}"]) }
+
+pub fn add_coach(name: Str) -> Coach {
+  restart_with_coach(email_of(name))
+  log_in_coach(name)
+}
+
+pub fn invite(inviter: TestClient, email: Str, threshold: Int = 250) -> Reply {
+  rider = json.object().put("email", email).put("starting_threshold", threshold)
+  inviter.post("/riders", rider.finish())
 }
 
 // Returns the code in the mail that `request` causes.
@@ -79,17 +85,19 @@ pub fn choose_password(code: Str, password: Str) -> Reply {
 }
 
 // `path` is the start of the routes that are about them.
-pub data Rider { client: TestClient, path: Text }
+pub data Rider { client: TestClient, id: Text, path: Text }
 
 // Adds a rider whose threshold is 250 W, and logs them in.
 pub fn join(name: Str) -> Rider {
-  accept_invitation(name, mailed_code(() => { expect invite(name).status() == 201 }))
+  code = mailed_code(() => { expect invite(coach(), email_of(name)).status() == 201 })
+  accept_invitation(name, code)
 }
 
 pub fn accept_invitation(name: Str, code: Str) -> Rider {
   expect choose_password(code, password_of(name)).status() == 204
   login = log_in(email_of(name), password_of(name))
-  Rider { client: as_user(name).with_login(login), path: "/riders/{login.text_at("id")}" }
+  id = login.text_at("id")
+  Rider { client: as_user(name).with_login(login), id, path: "/riders/{id}" }
 }
 
 pub fn set_threshold(rider: Rider, day: Str, watts: Int) -> Reply {
@@ -99,6 +107,9 @@ pub fn set_threshold(rider: Rider, day: Str, watts: Int) -> Reply {
 pub fn steady_file(seconds: Int, watts: Int) -> Text {
   "second,watts\n" + List.filled_by(seconds, second => "{second},{watts}\n").join("")
 }
+
+// At a threshold of 250 W, its stress is 64.
+pub fn hour() -> Text { steady_file(3_600, 200) }
 
 // An hour at 200 W, whose `note` column is empty except at these seconds.
 pub fn noted_hour(notes: [(Int, Str)]) -> Text {
@@ -141,4 +152,24 @@ pub fn correction(stress: Str, note: Str = "Meter spike") -> Text {
 
 pub fn correct(ride_id: Str, stress: Str, note: Str = "Meter spike") -> Reply {
   coach().put("/rides/{ride_id}/correction", correction(stress, note))
+}
+
+pub fn rides_of(rider: Rider) -> Reply { rider.client.get("{rider.path}/rides") }
+
+// Returns the JSON of each of these fields. Both the names and the values are separated by spaces.
+pub fn fields(reply: Reply, names: Str, prefix: Str = "") -> Text {
+  names.words().map(name => reply.json_at("{prefix}{name}")).join(" ")
+}
+
+// Returns these fields of each day of the rider's ledger, whose days have to run up to today.
+pub fn ledger(
+  rider: Rider,
+  names: Str = "stress chronic_load acute_load stress_by_hand",
+) -> List<Text> {
+  reply = rider.client.get("{rider.path}/ledger")
+  count = reply.int_at("days.size")
+  List.filled_by(count, at => {
+    expect reply.text_at("days.{at}.day") == today_plus(at + 1 - count)
+    fields(reply, names, "days.{at}.")
+  })
 }
