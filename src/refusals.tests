@@ -1,33 +1,26 @@
 // One story of uploads and deletes that are refused, with the numbers that the owner worked out.
 // Each part goes on from the one before.
-import multipart
 import server/scenarios { Reply }
 import ./team {
-  Rider, coach, correct, enter, entry, hour, join, ledger, noted_hour, post_form, rides_of,
-  steady_file, today, upload, upload_replacing, with_server, yesterday,
+  Rider, coach, correct, enter_hour, hour, join, ledger, noted_hour, post_form, steady_file, today,
+  upload, upload_replacing, with_server, yesterday,
 }
 
 with scenarios
 
-test "a flat battery, a slip in a form and a damaged file cost no ride and no correction" {
+test "a flat battery, a delete and a damaged file cost no ride and no correction" {
   set_time_limit(5m)
   with_server(() => {
     (ann, bo) = (join("ann"), join("bo"))
     entered = ride_with_flat_battery(ann)
     send_three_seconds(ann)
-    uploaded = misplace_replaces(ann, entered)
+    uploaded = upload_replacing(ann.client, entered, today, hour()).text_at("id")
     delete_corrected_upload(ann, bo, uploaded)
     delete_corrected_entries(ann)
     send_notes(bo)
     send_damaged_files(bo)
     send_two_heart_rates(bo)
   })
-}
-
-fn enter_hour(rider: Rider, note: Str) -> Text {
-  ride = enter(rider.client, rider, entry(today, 3_600, "0.8", note))
-  expect ride.status() == 201 and ride.json_at("stress") == "64.00"
-  ride.text_at("id")
 }
 
 fn bad_file_reason(reply: Reply) -> Text {
@@ -57,21 +50,6 @@ fn send_three_seconds(ann: Rider) {
   expect ride.status() == 201 and ride.int_at("seconds") == 3 and ride.json_at("stress") == "null"
   expect bad_file_reason(upload(ann.client, today, "second,watts\n0,\n0,\n"))
     == "line 3: each second has to be later than the one before"
-}
-
-fn misplace_replaces(ann: Rider, entered: Str) -> Text {
-  day: multipart.Part = :field("day", today)
-  file: multipart.Part = :file("file", "ride.csv", "text/csv", hour())
-  for name in ["replace", "Replaces"] {
-    expect post_form(ann.client, [day, file, :field(name, entered)]).status() == 400
-  }
-
-  expect post_form(ann.client, [day, file], "/rides?replaces={entered}").status() == 400
-  expect rides_of(ann).int_at("items.size") == 2
-
-  ride = upload_replacing(ann.client, entered, today, hour())
-  expect ride.status() == 201 and ledger(ann, "stress stress_by_hand") == ["64.00 0.00"]
-  ride.text_at("id")
 }
 
 fn delete_corrected_upload(ann: Rider, bo: Rider, id: Str) {

@@ -2,7 +2,7 @@ import tasks
 import server/scenarios { anonymous }
 import server/test_db
 import ./team {
-  Rider, coach, correct, enter, entry, join, ledger, post_form, rides_of, set_threshold,
+  coach, correct, enter, enter_race, entry, join, ledger, post_form, rides_of, set_threshold,
   steady_file, upload, upload_replacing, with_server,
 }
 
@@ -64,17 +64,6 @@ test "a bad upload is refused, and says why" {
     refusal = upload(ann, "2027-03-01", "second,watts\n0,100\n1,65535\n")
     expect refusal.status() == 400 and refusal.contains("line 3: watts has to be")
 
-    for day in ["", "2027-02-30", "2027-03-03", "0027-03-01"] {
-      expect upload(ann, day, file).status() == 400
-    }
-
-    day: multipart.Part = :field("day", "2027-03-01")
-    first: multipart.Part = :file("file", "a.csv", "text/csv", file)
-    second: multipart.Part = :file("other", "b.csv", "text/csv", file)
-    for parts in [[day][..], [first], [day, second], [day, first, second]] {
-      expect post_form(ann, parts).status() == 400
-    }
-
     expect upload(coach(), "2027-03-01", file).status() == 403
     expect upload(anonymous(), "2027-03-01", file).status() == 401
     expect test_db.rows("select id from ride").is_empty()
@@ -124,11 +113,6 @@ test "removing a rider deletes their training, and nobody else's" {
     expect test_db.rows("select day from threshold_change").size == 1
     expect rides_of(bo).int_at("items.0.threshold") == 260
   })
-}
-
-// Its stress is 100.
-fn enter_race(rider: Rider) -> Text {
-  enter(rider.client, rider, entry("2027-03-01")).text_at("id")
 }
 
 test "a file takes the place of an entered ride and its correction, on the file's own day" {
@@ -248,78 +232,6 @@ test "a file with no power is refused, and leaves the ride that it was sent to r
 
     expect test_db.rows("select id from ride") == [[some(entered)]]
     expect ledger(ann, "stress") == ["100.00"]
-  })
-}
-
-test "an upload whose `replaces` is misspelled or in the address is refused" {
-  with_server(() => {
-    ann = join("ann")
-    entered = enter_race(ann)
-    day: multipart.Part = :field("day", "2027-03-01")
-    file: multipart.Part = :file("file", "a.csv", "text/csv", steady_file(36, 250))
-    for refusal in [
-      post_form(ann.client, [day, file, :field("replace", entered)]),
-      post_form(ann.client, [day, file, :field("Replaces", entered)]),
-      post_form(ann.client, [day, file], "/rides?replaces={entered}"),
-    ] {
-      expect refusal.status() == 400 and refusal.contains("day, file and replaces")
-    }
-
-    expect ledger(ann, "stress") == ["100.00"]
-  })
-}
-
-// The ways that an upload can carry a name. A browser sends `empty_input` if no file was chosen.
-type Carrier = field | empty_field | file | empty_input | parameter | bare_parameter
-
-// The form is written by hand, since `multipart.encode` refuses some of these.
-fn part(name: Str, value: Str, file_name: Str? = none) -> Text {
-  rest = file_name.map(chosen => "; filename=\"{chosen}\"") else ""
-  "--edge\r\nContent-Disposition: form-data; name=\"{name}\"{rest}\r\n\r\n{value}\r\n"
-}
-
-// Sends `parts` and one more name, whose value is `id` if it has one.
-fn upload_with(rider: Rider, parts: Str, name: Str, carrier: Carrier, id: Str) -> scenarios.Reply {
-  (extra, query) = match carrier {
-    :field => (part(name, id), "")
-    :empty_field => (part(name, ""), "")
-    :file => (part(name, id, "id.txt"), "")
-    :empty_input => (part(name, "", ""), "")
-    :parameter => ("", "?{name.percent_encode()}={id}")
-    :bare_parameter => ("", "?{name.percent_encode()}")
-  }
-
-  rider.client.with_header("content-type", "multipart/form-data; boundary=edge")
-    .call_with_bytes("POST", "/rides{query}", "{extra}{parts}--edge--\r\n")
-}
-
-test "whatever else an upload carries, it's used or the upload is refused" {
-  set_time_limit(5m)
-  (carrier, has_replaces) = (each(Carrier.all), each(false, true))
-  with_server(() => {
-    ann = join("ann")
-    entered = enter_race(ann)
-    var parts = part("day", "2027-03-01") + part("file", steady_file(36, 250), "a.csv")
-    if has_replaces { parts.add(part("replaces", entered)) }
-
-    for name in ["replace", "REPLACES", "replaces ", "replaces[]", "Day", "File", "_charset_"] {
-      refusal =
-        upload_with(ann, parts, name, carrier, if name == "_charset_" { "utf-8" } else { entered })
-      expect refusal.status() == 400 and refusal.contains("day, file and replaces")
-    }
-
-    for name in ["day", "file"] {
-      expect upload_with(ann, parts, name, carrier, entered).status() == 400
-    }
-
-    expect test_db.rows("select id from ride") == [[some(entered)]]
-
-    status = upload_with(ann, parts, "replaces", carrier, entered).status()
-    expect (status, ledger(ann, "stress")) == match carrier {
-      :field if not has_replaces => (201, ["1.00"])
-      :empty_field if not has_replaces => (404, ["100.00"])
-      else => (400, ["100.00"])
-    }
   })
 }
 

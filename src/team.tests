@@ -146,6 +146,16 @@ pub fn enter(author: TestClient, rider: Rider, body: Str) -> Reply {
   author.post("{rider.path}/rides", body)
 }
 
+// Returns the id of a ride for today, whose stress is 100.
+pub fn enter_race(rider: Rider) -> Text { enter(rider.client, rider, entry(today)).text_at("id") }
+
+// An hour whose stress is 64 at any threshold. Returns its id.
+pub fn enter_hour(rider: Rider, note: Str) -> Text {
+  ride = enter(rider.client, rider, entry(today, 3_600, "0.8", note))
+  expect ride.status() == 201 and ride.json_at("stress") == "64.00"
+  ride.text_at("id")
+}
+
 pub fn correction(stress: Str, note: Str = "Meter spike") -> Text {
   "\{\"stress\":{stress},\"note\":{json.quote(note)}}"
 }
