@@ -2,8 +2,8 @@ import tasks
 import server/scenarios { anonymous }
 import server/test_db
 import ./team {
-  coach, correct, correction, enter, entry, join, ledger, rides_of, set_threshold, steady_file,
-  upload, with_server,
+  Rider, coach, correct, correction, enter, enter_hour, entry, hour, join, ledger, rides_of,
+  set_threshold, steady_file, today, upload, upload_replacing, with_server,
 }
 
 with scenarios
@@ -11,7 +11,7 @@ with scenarios
 test "a correction is the ride's stress whatever the threshold, until it's undone" {
   with_server(() => {
     ann = join("ann")
-    id = upload(ann.client, "2027-03-01", steady_file(360, 250)).text_at("id")
+    id = upload(ann.client, today, steady_file(360, 250)).text_at("id")
     expect correct(id, "7", "A first guess").status() == 200
     corrected = correct(id, "8.5", "Meter spike")
     expect corrected.status() == 200
@@ -20,7 +20,7 @@ test "a correction is the ride's stress whatever the threshold, until it's undon
           + `"note":null,"computed_stress":10.00,"correction_note":"Meter spike","copies":[]}`
       )
 
-    _ = set_threshold(ann, "2027-03-01", 125)
+    _ = set_threshold(ann, today, 125)
     expect rides_of(ann)
       .json_at("items.0")
       .ends_with(
@@ -58,9 +58,9 @@ test "a ride that's sent again keeps its correction, and one that's deleted lose
   })
 }
 
-fn send_ride(rider: team.Rider, is_entered: Bool) -> scenarios.Reply {
-  if is_entered { return enter(rider.client, rider, entry("2027-03-01", 360)) }
-  upload(rider.client, "2027-03-01", steady_file(360, 250))
+fn send_ride(rider: Rider, is_entered: Bool) -> scenarios.Reply {
+  if is_entered { return enter(rider.client, rider, entry(today, 360)) }
+  upload(rider.client, today, steady_file(360, 250))
 }
 
 test "a rider gets 403 whatever the id, and a coach 404 for an unknown ride" {
@@ -109,6 +109,12 @@ test "a correction with a missing or bad field is refused, and nothing is rounde
   })
 }
 
+// ## Deleting a corrected ride
+fn expect_no_delete(rider: Rider, id: Str) {
+  refusal = rider.client.delete("/rides/{id}")
+  expect refusal.status() == 409 and refusal.text_at("code") == "corrected_ride"
+}
+
 test "its rider can't delete a ride until its correction is undone" {
   (is_entered, stress) = (each(false, true), each("0.00", "10.00"))
   with_server(() => {
@@ -116,13 +122,42 @@ test "its rider can't delete a ride until its correction is undone" {
     id = send_ride(ann, is_entered).text_at("id")
     corrected = correct(id, stress)
 
-    refusal = ann.client.delete("/rides/{id}")
-    expect refusal.status() == 409 and refusal.text_at("code") == "corrected_ride"
+    expect_no_delete(ann, id)
     expect bo.client.delete("/rides/{id}").status() == 404
     expect rides_of(ann).json_at("items") == "[{corrected.body}]"
 
     expect coach().delete("/rides/{id}/correction").status() == 204
     expect ann.client.delete("/rides/{id}").status() == 204
+  })
+}
+
+test "nobody deletes a corrected upload in one step" {
+  with_server(() => {
+    (ann, bo) = (join("ann"), join("bo"))
+    id = upload(ann.client, today, hour()).text_at("id")
+    expect correct(id, "40", "Meter reads high").status() == 200
+    expect_no_delete(ann, id)
+    expect bo.client.delete("/rides/{id}").status() == 404
+    expect coach().delete("/rides/{id}").status() == 403
+    expect ledger(ann) == ["40.00 0.95 5.71 40.00"]
+
+    expect coach().delete("/rides/{id}/correction").status() == 204
+    expect ann.client.delete("/rides/{id}").status() == 204
+  })
+}
+
+test "a coach deletes a corrected ride that was entered, and its rider can only replace it" {
+  with_server(() => {
+    ann = join("ann")
+    (rollers, track) = (enter_hour(ann, "Rollers"), enter_hour(ann, "Track"))
+    for id in [rollers, track] {
+      expect correct(id, "10").status() == 200
+      expect_no_delete(ann, id)
+    }
+
+    expect coach().delete("/rides/{rollers}").status() == 204
+    expect upload_replacing(ann.client, track, today, hour()).status() == 201
+    expect ledger(ann, "stress stress_by_hand") == ["64.00 0.00"]
   })
 }
 

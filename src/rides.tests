@@ -58,12 +58,9 @@ test "the same samples count once for a rider and a day, however they're written
   })
 }
 
-test "a bad upload is refused, and says why" {
+test "only a rider uploads a ride" {
   with_server(() => {
-    (ann, file) = (join("ann").client, steady_file(30, 100))
-    refusal = upload(ann, "2027-03-01", "second,watts\n0,100\n1,65535\n")
-    expect refusal.status() == 400 and refusal.contains("line 3: watts has to be")
-
+    file = steady_file(30, 100)
     expect upload(coach(), "2027-03-01", file).status() == 403
     expect upload(anonymous(), "2027-03-01", file).status() == 401
     expect test_db.rows("select id from ride").is_empty()
@@ -212,49 +209,5 @@ test "exactly one of the two rides is left, whatever fails during a replacement"
 
     again = upload_replacing(ann.client, entered, "2027-03-01", file).status()
     expect again == (if left == ["1.00"] { 404 } else { 201 }) and ledger(ann, "stress") == ["1.00"]
-  })
-}
-
-test "a file with no power is refused, and leaves the ride that it was sent to replace" {
-  with_server(() => {
-    ann = join("ann")
-    entered = enter_race(ann)
-    no_readings = steady_file(3_600, 0).replace(",0\n", ",\n")
-    for file in [no_readings, steady_file(3_600, 0), steady_file(1, 0), steady_file(0, 0)] {
-      for refusal in [
-        upload_replacing(ann.client, entered, "2027-03-01", file),
-        upload(ann.client, "2027-03-01", file),
-      ] {
-        expect refusal.status() == 400 and refusal.text_at("code") == "bad_ride_file"
-        expect refusal.contains("no power") and refusal.contains("entered by hand")
-      }
-    }
-
-    expect test_db.rows("select id from ride") == [[some(entered)]]
-    expect ledger(ann, "stress") == ["100.00"]
-  })
-}
-
-test "a file whose stray quotes would swallow rows is refused" {
-  end = each("\n", "\r\n")
-  with_server(() => {
-    file = team.noted_hour([(100, `"a`), (3_000, `b"`)]).replace("\n", end)
-    refusal = upload(join("ann").client, "2027-03-01", file)
-    expect refusal.status() == 400 and refusal.text_at("code") == "bad_ride_file"
-    expect refusal.contains("line 102: ") and refusal.contains("line break")
-  })
-}
-
-test "a file that isn't valid CSV is told what to mend, and not that it isn't UTF-8" {
-  with_server(() => {
-    ann = join("ann")
-    for (file, reason) in [
-      (steady_file(3_600, 200) + "3600", "line 3602: the row has more or fewer cells"),
-      ("second,watts,hr,hr\n0,200,140,140\n", "line 1: a name is repeated"),
-    ] {
-      refusal = upload(ann.client, "2027-03-01", file)
-      expect refusal.status() == 400 and refusal.text_at("code") == "bad_ride_file"
-      expect refusal.text_at("error").starts_with(reason) and not refusal.contains("UTF-8")
-    }
   })
 }

@@ -111,15 +111,6 @@ pub fn steady_file(seconds: Int, watts: Int) -> Text {
 // At a threshold of 250 W, its stress is 64.
 pub fn hour() -> Text { steady_file(3_600, 200) }
 
-// An hour at 200 W, whose `note` column is empty except at these seconds.
-pub fn noted_hour(notes: [(Int, Str)]) -> Text {
-  rows = List.filled_by(3_600, second => {
-    "{second},200,{notes.first_where(note => note.0 == second)?.1 else ""}\n"
-  })
-
-  "second,watts,note\n" + rows.join("")
-}
-
 pub fn post_form(client: TestClient, parts: [multipart.Part], address: Str = "/rides") -> Reply {
   form = multipart.encode(parts) catch _ { panic("these parts make a valid form") }
   client.with_header("content-type", form.content_type).call_with_bytes("POST", address, form.body)
