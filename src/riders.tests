@@ -1,6 +1,7 @@
 import server/scenarios { Reply, anonymous, checkpoint, day, kill, start, wait }
 import ./team {
-  choose_password, coach, email_of, invite, join, log_in, mailed_code, password_of, with_server,
+  choose_password, coach, email_of, entry, fields, invite, join, log_in, mailed_code, password_of,
+  today, with_server,
 }
 
 with scenarios
@@ -34,6 +35,23 @@ test "an invitation lasts a week, and a new one replaces it" {
     expect choose_password(second, password_of("ann")).status() == 403
     _ = join("ann")
     expect coach().get("/riders").int_at("items.size") == 1
+  })
+}
+
+test "a rider who's added again before joining keeps their id and rides, with a new threshold" {
+  with_server(() => {
+    pat = coach()
+    id = invite(pat, "bo@example.com", 250).text_at("id")
+    ride = pat.post("/riders/{id}/rides", entry(today, 3_600, "0.8"))
+    expect ride.status() == 201 and fields(ride, "threshold stress") == "250 64.00"
+
+    again = invite(pat, "bo@example.com", 200)
+    expect again.status() == 201 and again.text_at("id") == id
+    expect pat.get("/riders/{id}/thresholds").int_at("starting") == 200
+
+    listed = pat.get("/riders/{id}/rides")
+    expect listed.int_at("items.size") == 1 and listed.text_at("items.0.id") == ride.text_at("id")
+    expect fields(listed, "threshold stress", "items.0.") == "200 64.00"
   })
 }
 
