@@ -1,12 +1,23 @@
 import tasks
 import server/scenarios { checkpoint, wait }
 import ./team {
-  coach, email_of, forget_password, join, mailed_code, password_of, rides_of, with_server,
+  coach, coach_email, coach_password, email_of, forget_password, join, mailed_code, password_of,
+  rides_of, with_server,
 }
 
 with scenarios
 
 const new_password: Str = "a new one for the season"
+
+test "the coach logs in with the password from the settings, and no other" {
+  with_server(() => {
+    reply = team.log_in(coach_email, coach_password)
+    expect reply.text_at("role") == "coach" and reply.text_at("email") == coach_email
+    expect reply.text_at("token").size >= 32
+    expect team.log_in(coach_email, "a guess at the password").status() == 401
+    expect team.log_in("nobody@example.com", coach_password).status() == 401
+  })
+}
 
 test "a rider who has lost their password chooses another, which ends their sessions" {
   with_server(() => {

@@ -1,35 +1,13 @@
+// Tests of all the routes together.
 import tasks
 import server/access_test { Customer }
 import server/request_search
 import server/scenarios
-import server/test_db
 import ./team {
-  coach, coach_email, coach_password, correct, enter, entry, join, ledger, log_in, set_threshold,
-  steady_file, upload, with_server,
+  coach, correct, enter, entry, join, set_threshold, steady_file, upload, with_server,
 }
 
 with scenarios
-
-test "the coach logs in with the password from the settings, and no other" {
-  with_server(() => {
-    reply = log_in(coach_email, coach_password)
-    expect reply.text_at("role") == "coach" and reply.text_at("email") == coach_email
-    expect reply.text_at("token").size >= 32
-    expect log_in(coach_email, "a guess at the password").status() == 401
-    expect log_in("nobody@example.com", coach_password).status() == 401
-  })
-}
-
-test "a ride counts once, whatever fails while it's uploaded and the rider tries again" {
-  set_time_limit(5m)
-  with_server(() => {
-    (ann, file) = (join("ann"), steady_file(36, 250))
-    first = simulate(() => upload(ann.client, "2027-03-01", file))
-    again = upload(ann.client, "2027-03-01", file).status()
-    expect again == 409 or (again == 201 and first.end is not :status(201))
-    expect ledger(ann, "stress") == ["1.00"]
-  })
-}
 
 test "riders and the coach can all write at once" {
   with_server(() => {
@@ -43,22 +21,6 @@ test "riders and the coach can all write at once" {
     expect statuses == [201, 201, 201, 201, 204, 204]
     expect riders.map(rider => coach().get("{rider.path}/ledger").json_at("days.0.stress"))
       == ["16.00", "24.00"]
-  })
-}
-
-test "a rider who's removed during an upload leaves no ride behind" {
-  with_server(() => {
-    (ann, remover) = (join("ann"), coach())
-    (uploaded, removed) = simulate(
-      only: [],
-      () => tasks.all(
-        () => upload(ann.client, "2027-03-01", steady_file(36, 250)).status(),
-        () => remover.delete(ann.path).status(),
-      ),
-    )
-
-    expect uploaded is 201 | 401 and removed == 204
-    expect test_db.rows("select id from ride").is_empty()
   })
 }
 

@@ -1,7 +1,9 @@
+import tasks
 import server/scenarios { Reply, anonymous, checkpoint, day, kill, start, wait }
+import server/test_db
 import ./team {
   choose_password, coach, email_of, entry, fields, invite, join, log_in, mailed_code, password_of,
-  today, with_server,
+  rides_of, set_threshold, steady_file, today, upload, with_server,
 }
 
 with scenarios
@@ -107,5 +109,36 @@ test "a coach's id isn't a rider's, so they can't be removed as one" {
     id = team.first_coach().id
     expect coach().delete("/riders/{id}").status() == 404
     expect coach().get("/riders").status() == 200
+  })
+}
+
+test "removing a rider deletes their training, and nobody else's" {
+  with_server(() => {
+    (ann, bo) = (join("ann"), join("bo"))
+    for rider in [ann, bo] {
+      _ = upload(rider.client, today, steady_file(60, 200))
+      _ = set_threshold(rider, today, 260)
+    }
+
+    expect coach().delete(ann.path).status() == 204
+    expect test_db.rows("select id from ride").size == 1
+    expect test_db.rows("select day from threshold_change").size == 1
+    expect rides_of(bo).int_at("items.0.threshold") == 260
+  })
+}
+
+test "a rider who's removed during an upload leaves no ride behind" {
+  with_server(() => {
+    (ann, remover) = (join("ann"), coach())
+    (uploaded, removed) = simulate(
+      only: [],
+      () => tasks.all(
+        () => upload(ann.client, today, steady_file(36, 250)).status(),
+        () => remover.delete(ann.path).status(),
+      ),
+    )
+
+    expect uploaded is 201 | 401 and removed == 204
+    expect test_db.rows("select id from ride").is_empty()
   })
 }
