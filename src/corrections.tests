@@ -2,8 +2,9 @@ import tasks
 import server/scenarios { anonymous }
 import server/test_db
 import ./team {
-  Rider, coach, correct, correction, enter, enter_hour, entry, hour, join, ledger, rides_of,
-  set_threshold, steady_file, today, upload, upload_replacing, with_server,
+  Rider, add_coach, coach, correct, correction, enter, enter_hour, entry, fields, first_coach, hour,
+  join, ledger, rides_of, set_threshold, spiked_file, steady_file, today, upload, upload_replacing,
+  with_server, yesterday,
 }
 
 with scenarios
@@ -33,6 +34,55 @@ test "a correction is the ride's stress whatever the threshold, until it's undon
     expect coach().delete("/rides/{id}/correction").status() == 404
     expect rides_of(ann).json_at("items.0.correction_note") == "null"
     expect ledger(ann, "stress") == ["40.00"]
+  })
+}
+
+test "a corrected spike outlasts a repeat, its coach's removal and a new threshold" {
+  with_server(() => {
+    (pat, sam, ann) = (first_coach(), add_coach("sam"), join("ann"))
+    expect enter(ann.client, ann, entry(yesterday, 5_400, "0.9")).status() == 201
+    ride = upload(ann.client, today, spiked_file())
+    expect fields(ride, "source normalized_power intensity stress note correction_note")
+      == `"file" 208.76 0.835 209.19 null null`
+
+    path = "/rides/{ride.text_at("id")}"
+    expect ann.client.put("{path}/correction", correction("192")).status() == 403
+    corrected = sam.client.put("{path}/correction", correction("192"))
+    expect corrected.status() == 200
+    expect fields(corrected, "stress computed_stress normalized_power intensity")
+      == "192.00 209.19 208.76 0.835"
+    before = ledger(ann)
+    expect before == ["121.50 2.89 17.36 121.50", "192.00 7.40 42.31 192.00"]
+
+    expect upload(ann.client, today, spiked_file()).status() == 409
+    expect pat.client.delete(path).status() == 403
+    expect pat.client.delete("/coaches/{sam.id}").status() == 204 and ledger(ann) == before
+
+    expect set_threshold(ann, yesterday, 200).status() == 204 and ledger(ann) == before
+    expect fields(rides_of(ann), "threshold intensity stress", "items.1.") == "200 0.900 121.50"
+    expect fields(rides_of(ann), "intensity computed_stress stress", "items.0.")
+      == "1.044 326.86 192.00"
+
+    expect pat.client.delete("{path}/correction").status() == 204
+    expect ledger(ann)[1] == "326.86 10.61 61.57 0.00"
+    expect pat.client.delete("{path}/correction").status() == 404
+  })
+}
+
+test "a correction gives a stress to a ride that's too short for one, and at zero keeps its day" {
+  with_server(() => {
+    (pat, bo) = (coach(), join("bo"))
+    for note in ["To school", "Home"] {
+      expect enter(pat, bo, entry(today, 1_800, "0.75", note)).json_at("stress") == "28.13"
+    }
+
+    short = upload(bo.client, yesterday, steady_file(29, 200)).text_at("id")
+    expect fields(correct(short, "10"), "stress normalized_power intensity computed_stress")
+      == "10.00 null null null"
+    expect ledger(bo) == ["10.00 0.24 1.43 10.00", "56.26 1.57 9.26 56.26"]
+
+    expect correct(short, "0").status() == 200
+    expect ledger(bo) == ["0.00 0.00 0.00 0.00", "56.26 1.34 8.04 56.26"]
   })
 }
 

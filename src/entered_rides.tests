@@ -17,6 +17,8 @@ test "an entered ride is scored from its intensity, listed and counted in the le
       `"day":"2027-02-28","seconds":5400,"normalized_power":null,"threshold":250,`
         + `"intensity":0.900,"stress":121.50,"source":"entered","note":"Race on the spare bike"`
     )
+    expect ride.json_at("computed_stress") == "121.50"
+    expect ledger(ann) == ["121.50 2.89 17.36 121.50", "0.00 2.82 14.88 0.00"]
 
     expect set_threshold(ann, yesterday, 200).status() == 204
     expect coach().get("{ann.path}/rides").json_at("items.0")

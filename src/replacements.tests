@@ -4,8 +4,8 @@ import tasks
 import server/scenarios
 import server/test_db
 import ./team {
-  coach, correct, enter, enter_race, entry, join, ledger, post_form, rides_of, steady_file, today,
-  upload, upload_replacing, with_server, yesterday,
+  coach, correct, enter, enter_race, entry, fields, hour, join, ledger, post_form, rides_of,
+  set_threshold, spiked_file, steady_file, today, upload, upload_replacing, with_server, yesterday,
 }
 
 with scenarios
@@ -21,6 +21,28 @@ test "a file takes the place of an entered ride and its correction, on the file'
     expect rides_of(ann).json_at("items") == "[{ride.body}]"
     expect ann.client.get("{ann.path}/ledger").json_at("days")
       == `[{"day":"2027-03-01","stress":1.00,"chronic_load":0.02,"acute_load":0.14,"stress_by_hand":0.00}]`
+  })
+}
+
+test "a replacement has no note or correction, carries into later days, and can't be repeated" {
+  with_server(() => {
+    (ann, file) = (join("ann"), steady_file(5_400, 220))
+    race = enter(ann.client, ann, entry(yesterday, 5_400, "0.9")).text_at("id")
+    expect upload(ann.client, today, spiked_file()).status() == 201
+    expect set_threshold(ann, yesterday, 200).status() == 204
+    expect correct(race, "150").status() == 200
+    expect ledger(ann)[0] == "150.00 3.57 21.43 150.00"
+
+    ride = upload_replacing(ann.client, race, yesterday, file)
+    expect ride.status() == 201 and ride.text_at("id") != race
+    expect fields(ride, "intensity stress note correction_note") == "1.100 181.50 null null"
+    expect rides_of(ann).int_at("items.size") == 2
+    expect coach().get("{ann.path}/ledger.csv").body.lines() == [
+      "day,stress,chronic_load,acute_load,stress_by_hand",
+      "2027-02-28,181.50,4.32,25.93,0.00",
+      "2027-03-01,326.86,12.00,68.92,0.00",
+    ]
+    expect upload_replacing(ann.client, race, yesterday, file).status() == 404
   })
 }
 
@@ -51,6 +73,11 @@ test "a replacement's refusals come in order, and change nothing" {
       refusal = upload_replacing(ann.client, id, today, file)
       expect refusal.status() == 409 and refusal.text_at("code") == code
     }
+
+    // A file that would otherwise be saved gets the same.
+    not_entered = upload_replacing(ann.client, uploaded, today, hour())
+    expect not_entered.status() == 409 and not_entered.text_at("code") == "not_entered"
+    expect upload_replacing(bo.client, entered, today, hour()).status() == 404
 
     twice: List<multipart.Part> = [
       :field("day", yesterday),

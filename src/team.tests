@@ -111,6 +111,12 @@ pub fn steady_file(seconds: Int, watts: Int) -> Text {
 // At a threshold of 250 W, its stress is 64.
 pub fn hour() -> Text { steady_file(3_600, 200) }
 
+// Three hours at 200 W, in which the meter reads 4,000 W for three seconds.
+pub fn spiked_file() -> Text {
+  rows = List.filled_by(10_800, at => "{at},{if 5_400 <= at <= 5_402 { 4_000 } else { 200 }}\n")
+  "second,watts\n" + rows.join("")
+}
+
 pub fn post_form(client: TestClient, parts: [multipart.Part], address: Str = "/rides") -> Reply {
   form = multipart.encode(parts) catch _ { panic("these parts make a valid form") }
   client.with_header("content-type", form.content_type).call_with_bytes("POST", address, form.body)
