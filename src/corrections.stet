@@ -8,8 +8,8 @@ import server/db { Tx }
 import server/http { Staff }
 import server/verbs { Verbs }
 import ./access
+import ./copies
 import ./json_body
-import ./rides
 import ./scoring { CorrectedStress }
 import ./thresholds
 import ./training { Note, NotedRide, ScoredRide }
@@ -33,7 +33,7 @@ fn correct_ride(
   claim if succeeds {
     any Tx.execute_one<Corrected>(_, _) returned some(saved) {
       any thresholds.for_coach(_, _, rider) returned fetched {
-        rider == saved.rider_id and any rides.find_candidates(_, _, _) returned candidates {
+        rider == saved.rider_id and any copies.find_candidates(_, _, _) returned candidates {
           result == saved.ride.scored(fetched, candidates)
         }
       }
@@ -41,7 +41,7 @@ fn correct_ride(
   }
 
   // The copies that are looked for are that row's.
-  claim before rides.find_candidates(_, _, shown) {
+  claim before copies.find_candidates(_, _, shown) {
     any Tx.execute_one<Corrected>(_, _) returned some(saved) { shown == [saved.ride] }
   }
 
@@ -54,7 +54,7 @@ fn correct_ride(
 
   history = thresholds.for_coach(coach, edit tx, corrected.rider_id)
   everyones = access.rides_for_coach(coach).read_only()
-  corrected.ride.scored(history, rides.find_candidates(everyones, edit tx, [corrected.ride]))
+  corrected.ride.scored(history, copies.find_candidates(everyones, edit tx, [corrected.ride]))
 }
 
 fn undo_correction(coach: Staff<Text>, edit tx: Tx, id: Uuid) {

@@ -9,7 +9,7 @@ import server/verbs { Verbs }
 import ./access
 import ./calendar
 import ./json_body
-import ./rides
+import ./new_rides
 import ./scoring { Estimate }
 import ./stream { max_seconds }
 import ./thresholds
@@ -43,7 +43,7 @@ fn enter_ride(
   json_body.check_is_number(body, "intensity")
   calendar.check_day(new.day, Clock.now())
   history = thresholds.of_rider(author, edit tx, rider)  // It's 404 for another rider.
-  rides.check_room(author, edit tx, rider)
+  new_rides.check_room(author, edit tx, rider)
 
   id = uuid.v4(Random.bytes(16))
   added = match access.writable_rides(author) {
@@ -61,5 +61,5 @@ fn enter_ride(
       """)
   }
 
-  Created((added else fail rides.duplicate()).scored(history, candidates: []))
+  Created((added else fail new_rides.duplicate()).scored(history, candidates: []))
 }

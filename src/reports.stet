@@ -3,13 +3,14 @@ import csv
 import error
 import json { Json }
 import time { Date }
-import server/db
+import server/db { Tx }
 import server/http { MaybeStaff, Request }
 import server/members_sql
 import server/sheets
 import server/verbs { Verbs }
-import ./rides
-import ./training { Line, Training }
+import ./access
+import ./thresholds
+import ./training { Line, Ride, Training }
 
 pub fn add_routes(edit router: http.Router<Text>) {
   router.read("GET /riders/:rider/ledger", show_ledger)
@@ -22,12 +23,27 @@ fn show_ledger(viewer: MaybeStaff<Text>, request: Request, rider: Str) -> Ledger
   // It's the ledger of this rider's training, as of today in UTC.
   claim if succeeds { compute_lines returned result.days }
   claim before compute_lines(_, fetched, today) {
-    rides.training_of(rider: rider) returned fetched
+    training_of(rider: rider) returned fetched
       and any Clock.now() returned now { today == time.date(now) }
   }
 
-  stored = db.snapshot(tx => rides.training_of(viewer, edit tx, rider))
+  stored = db.snapshot(tx => training_of(viewer, edit tx, rider))
   Ledger { days: compute_lines(request, stored, time.date(Clock.now())) }
+}
+
+fn training_of(viewer: MaybeStaff<Text>, edit tx: Tx, rider: Str) -> Training {
+  // It has this rider's thresholds, and every ride that the statement returned.
+  claim if succeeds { thresholds.of_rider(rider: rider) returned result.history }
+  claim if succeeds {
+    any Tx.all<Ride>(_, _) returned found { found == result.rides }
+  }
+
+  history = thresholds.of_rider(viewer, edit tx, rider)
+  rides = tx.all<Ride>("""
+    select id, day, seconds, normalized_power, estimate, corrected_stress
+    from {access.visible_rides(viewer)} where rider_id = {rider}
+    """)
+  Training { rides, history }
 }
 
 // Other requests run meanwhile, since a ledger may be decades long.

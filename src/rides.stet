@@ -3,27 +3,22 @@
 import error
 import multipart
 import sha256
-import sql
 import streams
 import time { Date }
 import uuid { Uuid }
 import server/db { Page, Tx }
 import server/http { Created, MaybeStaff }
 import server/owned
-import server/row
 import server/verbs { Verbs }
 import ./access
 import ./calendar
-import ./copies { Candidate }
+import ./copies
+import ./new_rides
 import ./power
 import ./ride_file { BadFile }
 import ./stream { Stream }
 import ./thresholds
-import ./training { NotedRide, Ride, ScoredRide, Training }
-
-// For each rider. It's two a day for 27 years, and it keeps any day's stress within a
-// `ledger.Load`.
-const max_rides = 20_000
+import ./training { NotedRide, Ride, ScoredRide }
 
 pub fn add_routes(edit router: http.Router<Text>) {
   // The longest ride fits, with rows of 100 bytes.
@@ -139,7 +134,7 @@ fn add_ride(uploader: MaybeStaff<Text>, edit tx: Tx, form: UploadForm) -> Create
     any thresholds.of_rider(_, _, rider) returned fetched {
       rider == uploader.caller.id
         and any Tx.execute_one<NotedRide>(_, _) returned some(saved) {
-          any find_candidates(_, _, _) returned candidates {
+          any copies.find_candidates(_, _, _) returned candidates {
             result.value == saved.scored(fetched, candidates)
           }
         }
@@ -147,7 +142,7 @@ fn add_ride(uploader: MaybeStaff<Text>, edit tx: Tx, form: UploadForm) -> Create
   }
 
   // Its copies are looked for among the rides that the uploader may see, and no others.
-  claim before find_candidates(among, _, shown) {
+  claim before copies.find_candidates(among, _, shown) {
     access.visible_rides(uploader) returned among
       and any Tx.execute_one<NotedRide>(_, _) returned some(saved) { shown == [saved] }
   }
@@ -163,17 +158,19 @@ fn add_ride(uploader: MaybeStaff<Text>, edit tx: Tx, form: UploadForm) -> Create
 
   // This comes first, so that it makes room. A later refusal rolls it back.
   if form.replaces is some(id) { remove_replaced(uploader, edit tx, id) }
-  check_room(uploader, edit tx, uploader.caller.id)
+  new_rides.check_room(uploader, edit tx, uploader.caller.id)
 
   added = tx.execute_one<NotedRide>("""
     insert into {rides} (id, day, seconds, normalized_power, samples_hash)
     values ({new.id}, {new.day}, {new.seconds}, {new.normalized_power}, {form.upload.samples_hash})
     on conflict (rider_id, day, samples_hash) do nothing returning *
     """)
-    else fail duplicate()
+    else fail new_rides.duplicate()
 
   history = thresholds.of_rider(uploader, edit tx, uploader.caller.id)
-  Created(added.scored(history, find_candidates(access.visible_rides(uploader), edit tx, [added])))
+  Created(added.scored(history, copies.find_candidates(access.visible_rides(uploader), edit tx, [
+    added,
+  ])))
 }
 
 fn remove_replaced(uploader: MaybeStaff<Text>, edit tx: Tx, sent_id: Str) {
@@ -194,17 +191,6 @@ fn remove_replaced(uploader: MaybeStaff<Text>, edit tx: Tx, sent_id: Str) {
   tx.must_change("delete from {access.own_rides(uploader)} where id = {id}")
 }
 
-// Fails with 409 unless the rider has room for another ride.
-pub fn check_room(viewer: MaybeStaff<Text>, edit tx: Tx, rider: Str) {
-  count =
-    tx.one<Int>("select count(*) from {access.visible_rides(viewer)} where rider_id = {rider}")
-  if row.required(count) >= max_rides { fail error.conflict(code: "too_many_rides") }
-}
-
-pub fn duplicate() -> error.Error {
-  error.conflict("that day already has this ride", code: "duplicate_ride")
-}
-
 // Reads `after` and `limit` from the query string.
 type Paging = owned.Wanted<100>
 
@@ -219,7 +205,7 @@ fn list_rides(
     any thresholds.of_rider(_, _, asked) returned fetched {
       asked == rider
         and any Tx.page<NotedRide>(_, _, _, _) returned found {
-          any find_candidates(_, _, _) returned candidates {
+          any copies.find_candidates(_, _, _) returned candidates {
             result.items.size == found.items.size and every at, ride in found.items {
               result.items[at] == ride.scored(fetched, candidates)
             }
@@ -229,7 +215,7 @@ fn list_rides(
   }
 
   // Their copies are looked for among all the rides that the viewer may see, and no others.
-  claim before find_candidates(among, _, shown) {
+  claim before copies.find_candidates(among, _, shown) {
     access.visible_rides(viewer) returned among
       and any Tx.page<NotedRide>(_, _, _, _) returned found { shown == found.items }
   }
@@ -237,29 +223,8 @@ fn list_rides(
   history = thresholds.of_rider(viewer, edit tx, rider)
   visible = access.visible_rides(viewer)
   page = tx.page<NotedRide>(visible.where("rider_id = {rider}"), "day desc, id desc", paging.page())
-  candidates = find_candidates(visible, edit tx, page.items)
+  candidates = copies.find_candidates(visible, edit tx, page.items)
   Page { items: page.items.map(ride => ride.scored(history, candidates)), next: page.next }
-}
-
-// Returns the earliest of the `visible` rides that have the samples of one that's `shown`, in the
-// order of a ride's copies. It asks for a few rows for each hash, however many rides have it.
-//
-// A rider's `visible` has only their own rides, since a copy would give away a teammate's training.
-pub fn find_candidates(
-  visible: sql.Rows<access.Rides>,
-  edit tx: Tx,
-  shown: [NotedRide],
-) -> List<Candidate> {
-  claim if succeeds { Tx.all<Candidate> returned result }
-
-  hashes = shown.filter_map(ride => ride.samples_hash)
-  tx.all<Candidate>("""
-    select earliest.id, earliest.rider_id, earliest.day, wanted.samples_hash
-    from (select distinct unnest({hashes}::bytea[]) as samples_hash) wanted, lateral (
-      select id, rider_id, day from {visible} where ride.samples_hash = wanted.samples_hash
-      order by day, id limit {copies.candidates_needed}) earliest
-    order by earliest.day, earliest.id
-    """)
 }
 
 // Fails with 404 if there's no such ride, or the viewer may not see it.
@@ -280,19 +245,4 @@ fn delete_ride(remover: MaybeStaff<Text>, edit tx: Tx, id: Uuid) {
     :own(rides) => tx.must_change("delete from {rides} where id = {id}")
     :anyones(rides) => tx.must_change("delete from {rides} where id = {id}")
   }
-}
-
-pub fn training_of(viewer: MaybeStaff<Text>, edit tx: Tx, rider: Str) -> Training {
-  // It has this rider's thresholds, and every ride that the statement returned.
-  claim if succeeds { thresholds.of_rider(rider: rider) returned result.history }
-  claim if succeeds {
-    any Tx.all<Ride>(_, _) returned found { found == result.rides }
-  }
-
-  history = thresholds.of_rider(viewer, edit tx, rider)
-  rides = tx.all<Ride>("""
-    select id, day, seconds, normalized_power, estimate, corrected_stress
-    from {access.visible_rides(viewer)} where rider_id = {rider}
-    """)
-  Training { rides, history }
 }
