@@ -23,6 +23,7 @@ import ./reports
 import ./riders
 import ./rides
 import ./thresholds
+import ./uploads
 
 fn add_routes(edit router: http.Router<Text>, mail_sender: Str) {
   router.ignore_idempotency_keys()  // Each write is safe to repeat without one.
@@ -30,6 +31,7 @@ fn add_routes(edit router: http.Router<Text>, mail_sender: Str) {
   coaches.add_routes(edit router)
   riders.add_routes(edit router)
   thresholds.add_routes(edit router)
+  uploads.add_routes(edit router)
   rides.add_routes(edit router)
   entered_rides.add_routes(edit router)
   corrections.add_routes(edit router)

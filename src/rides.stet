@@ -1,194 +1,18 @@
-// Riders upload their rides. An upload saves only what comes from its file. Its intensity and
-// stress are worked out when it's read, so they follow a threshold that's corrected afterward.
+// Lists and deletes the rides that are stored, whether they were uploaded or entered.
 import error
-import multipart
-import sha256
-import streams
-import time { Date }
 import uuid { Uuid }
 import server/db { Page, Tx }
-import server/http { Created, MaybeStaff }
+import server/http { MaybeStaff }
 import server/owned
 import server/verbs { Verbs }
 import ./access
-import ./calendar
 import ./copies
-import ./new_rides
-import ./power
-import ./ride_file { BadFile }
-import ./stream { Stream }
 import ./thresholds
 import ./training { NotedRide, Ride, ScoredRide }
 
 pub fn add_routes(edit router: http.Router<Text>) {
-  // The longest ride fits, with rows of 100 bytes.
-  router.with(http.Options { max_body: 20_000_000 }, group => {
-    group.change_after("POST /rides", read_upload, add_ride)
-  })
-
   router.query("GET /riders/:rider/rides", list_rides)
   router.change("DELETE /rides/:id", delete_ride)
-}
-
-data Upload { ride: Ride, samples_hash: [u8; 32] }
-
-// `replaces` is as it was sent, so it may not be an id at all.
-data UploadForm { upload: Upload, replaces: Text? }
-
-// This runs before the transaction, so that a large file doesn't hold a database connection.
-fn read_upload(
-  _: MaybeStaff<Text>,
-  take _key: http.CallKey,
-  request: http.Request,
-  form: multipart.Form,
-  body: http.Body,
-) -> UploadForm {
-  // The ride goes on to be saved just as it was worked out.
-  claim if succeeds { analyze returned result.upload }
-
-  check_names(request, form)
-  day_field = form.fields.get("day") else ""
-  day = error.check_field("day", Date.parse(day_field), "has to be a date, such as 2027-03-01")
-  calendar.check_day(day, Clock.now())
-
-  if form.files.size > 1 { fail error.bad_request("send one ride file at a time") }
-  file = error.check_field("file", form.file("file")?.content[..], "is needed")
-  check_no_empty_input(request, form, body)
-  replaces = form.fields.get("replaces")
-  id = uuid.v4(Random.bytes(16))
-  UploadForm { upload: request.compute(() => analyze(id, day, file)), replaces }
-}
-
-fn unknown_field() -> error.Error {
-  error.bad_request(
-    "an upload takes only the fields day, file and replaces, of which only file is a file, and no parameter in its address"
-  )
-}
-
-fn check_names(request: http.Request, form: multipart.Form) {
-  (_, query) = request.target().cut('?')
-  if not (query else "").is_empty()
-      or form.fields.all.any(((name, _)) => name != "day" and name != "replaces")
-      or form.files.any(file => file.header.field_name != "file") {
-    fail unknown_field()
-  }
-}
-
-// A Form leaves out a file input that was sent empty, so only the count of parts shows one.
-fn check_no_empty_input(request: http.Request, form: multipart.Form, body: http.Body) {
-  var parts = multipart.form(request.header("content-type"), max_files: form.files.size)
-  parts.max_parts = form.fields.all.size + form.files.size
-  parts.max_total_field_bytes = body.bytes.size
-
-  var at: Size = 0
-  {
-    while parts.next_file(() => streams.next_from(body.bytes, edit at)) is not none {}
-  } catch error.Error { status: 413, .. } {
-    fail unknown_field()
-  }
-}
-
-fn analyze(id: Uuid, day: Date, file: [u8]) -> Upload {
-  claim succeeds == ride_file.is_ride_file(file)
-  claim if succeeds { result.ride.id == id and result.ride.day == day }
-
-  // The duration runs from the file's first row through its last.
-  spec readings = ride_file.readings_in(file)
-  claim if succeeds {
-    result.ride.seconds == readings[readings.size - 1].second - readings[0].second + 1
-  }
-
-  claim if succeeds and ride_file.read(file) returns stream {
-    result.ride.normalized_power == power.normalized(stream)
-      and result.samples_hash == sha256.sha256(sample_bytes(stream))
-  }
-
-  recorded = ride_file.read(file) catch e {
-    fail error.bad_request(e.reason(), code: "bad_ride_file")
-  }
-
-  ride = Ride {
-    id,
-    day,
-    seconds: recorded.samples.size,
-    normalized_power: power.normalized(recorded),
-  }
-
-  // The samples are hashed and not the file, so a ride is still known when it's exported again.
-  Upload { ride, samples_hash: sha256.sha256(sample_bytes(recorded)) }
-}
-
-fn sample_bytes(recorded: Stream) -> List<u8> {
-  // Every sample can be read back, so two rides only have the same bytes if they're the same.
-  claim result.size == 2 * recorded.samples.size
-  claim every at, watts in recorded.samples { watts == 256 * result[2 * at] + result[2 * at + 1] }
-
-  var bytes = List<u8>()
-  for watts in recorded.samples { bytes.put_be16(u16(watts)) }
-  bytes
-}
-
-fn add_ride(uploader: MaybeStaff<Text>, edit tx: Tx, form: UploadForm) -> Created<ScoredRide> {
-  // The reply is the row that was saved, scored with the uploader's own thresholds.
-  claim if succeeds {
-    any thresholds.of_rider(_, _, rider) returned fetched {
-      rider == uploader.caller.id
-        and any Tx.execute_one<NotedRide>(_, _) returned some(saved) {
-          any copies.find_candidates(_, _, _) returned candidates {
-            result.value == saved.scored(fetched, candidates)
-          }
-        }
-    }
-  }
-
-  // Its copies are looked for among the rides that the uploader may see, and no others.
-  claim before copies.find_candidates(among, _, shown) {
-    access.visible_rides(uploader) returned among
-      and any Tx.execute_one<NotedRide>(_, _) returned some(saved) { shown == [saved] }
-  }
-
-  // The ride that it replaces goes in the same transaction, and otherwise none does.
-  claim if form.replaces is some(id) {
-    if succeeds { remove_replaced(sent_id: id) returned _ }
-  } else {
-    Tx.must_change never called
-  }
-
-  (rides, new) = (access.own_rides(uploader), form.upload.ride)
-
-  // This comes first, so that it makes room. A later refusal rolls it back.
-  if form.replaces is some(id) { remove_replaced(uploader, edit tx, id) }
-  new_rides.check_room(uploader, edit tx, uploader.caller.id)
-
-  added = tx.execute_one<NotedRide>("""
-    insert into {rides} (id, day, seconds, normalized_power, samples_hash)
-    values ({new.id}, {new.day}, {new.seconds}, {new.normalized_power}, {form.upload.samples_hash})
-    on conflict (rider_id, day, samples_hash) do nothing returning *
-    """)
-    else fail new_rides.duplicate()
-
-  history = thresholds.of_rider(uploader, edit tx, uploader.caller.id)
-  Created(added.scored(history, copies.find_candidates(access.visible_rides(uploader), edit tx, [
-    added,
-  ])))
-}
-
-fn remove_replaced(uploader: MaybeStaff<Text>, edit tx: Tx, sent_id: Str) {
-  claim if succeeds { Tx.must_change called }
-
-  // Nothing is deleted unless the ride that was named is an entered one.
-  claim before Tx.must_change(_, _) {
-    any find_ride(_, _, id) returned found {
-      uuid.parse(sent_id) == some(id) and found.estimate is not none
-    }
-  }
-
-  id = error.found(uuid.parse(sent_id))
-  if find_ride(uploader, edit tx, id).source() != :entered {
-    fail error.conflict("only an entered ride can be replaced", code: "not_entered")
-  }
-
-  tx.must_change("delete from {access.own_rides(uploader)} where id = {id}")
 }
 
 // Reads `after` and `limit` from the query string.
@@ -228,7 +52,7 @@ fn list_rides(
 }
 
 // Fails with 404 if there's no such ride, or the viewer may not see it.
-fn find_ride(viewer: MaybeStaff<Text>, edit tx: Tx, id: Uuid) -> Ride {
+pub fn find_ride(viewer: MaybeStaff<Text>, edit tx: Tx, id: Uuid) -> Ride {
   error.found(tx.find<Ride>(access.visible_rides(viewer), id))
 }
 
