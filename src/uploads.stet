@@ -3,14 +3,12 @@
 import error
 import multipart
 import sha256
-import streams
 import time { Date }
 import uuid { Uuid }
 import server/db { Tx }
 import server/http { Created, MaybeStaff }
 import server/verbs { Verbs }
 import ./access
-import ./calendar
 import ./copies
 import ./new_rides
 import ./power
@@ -19,69 +17,36 @@ import ./rides
 import ./stream { Stream }
 import ./thresholds
 import ./training { NotedRide, Ride, ScoredRide }
+import ./upload_form
 
 pub fn add_routes(edit router: http.Router<Text>) {
   // The longest ride fits, with rows of 100 bytes.
   router.with(http.Options { max_body: 20_000_000 }, group => {
-    group.change_after("POST /rides", read_upload, add_ride)
+    group.change_after("POST /rides", prepare, add_ride)
   })
 }
 
 data Upload { ride: Ride, samples_hash: [u8; 32] }
 
-// `replaces` is as it was sent, so it may not be an id at all.
-data UploadForm { upload: Upload, replaces: Text? }
+// What the transaction is given. `replaces` is as it was sent, so it may not be an id at all.
+data Prepared { upload: Upload, replaces: Text? }
 
 // This runs before the transaction, so that a large file doesn't hold a database connection.
-fn read_upload(
+fn prepare(
   _: MaybeStaff<Text>,
   take _key: http.CallKey,
   request: http.Request,
   form: multipart.Form,
   body: http.Body,
-) -> UploadForm {
+) -> Prepared {
   // The ride goes on to be saved just as it was worked out.
   claim if succeeds { analyze returned result.upload }
 
-  check_names(request, form)
-  day_field = form.fields.get("day") else ""
-  day = error.check_field("day", Date.parse(day_field), "has to be a date, such as 2027-03-01")
-  calendar.check_day(day, Clock.now())
-
-  if form.files.size > 1 { fail error.bad_request("send one ride file at a time") }
-  file = error.check_field("file", form.file("file")?.content[..], "is needed")
-  check_no_empty_input(request, form, body)
-  replaces = form.fields.get("replaces")
+  sent = upload_form.read(request, form, body)
   id = uuid.v4(Random.bytes(16))
-  UploadForm { upload: request.compute(() => analyze(id, day, file)), replaces }
-}
-
-fn unknown_field() -> error.Error {
-  error.bad_request(
-    "an upload takes only the fields day, file and replaces, of which only file is a file, and no parameter in its address"
-  )
-}
-
-fn check_names(request: http.Request, form: multipart.Form) {
-  (_, query) = request.target().cut('?')
-  if not (query else "").is_empty()
-      or form.fields.all.any(((name, _)) => name != "day" and name != "replaces")
-      or form.files.any(file => file.header.field_name != "file") {
-    fail unknown_field()
-  }
-}
-
-// A Form leaves out a file input that was sent empty, so only the count of parts shows one.
-fn check_no_empty_input(request: http.Request, form: multipart.Form, body: http.Body) {
-  var parts = multipart.form(request.header("content-type"), max_files: form.files.size)
-  parts.max_parts = form.fields.all.size + form.files.size
-  parts.max_total_field_bytes = body.bytes.size
-
-  var at: Size = 0
-  {
-    while parts.next_file(() => streams.next_from(body.bytes, edit at)) is not none {}
-  } catch error.Error { status: 413, .. } {
-    fail unknown_field()
+  Prepared {
+    upload: request.compute(() => analyze(id, sent.day, sent.file)),
+    replaces: sent.replaces,
   }
 }
 
@@ -125,7 +90,7 @@ fn sample_bytes(recorded: Stream) -> List<u8> {
   bytes
 }
 
-fn add_ride(uploader: MaybeStaff<Text>, edit tx: Tx, form: UploadForm) -> Created<ScoredRide> {
+fn add_ride(uploader: MaybeStaff<Text>, edit tx: Tx, prepared: Prepared) -> Created<ScoredRide> {
   // The reply is the row that was saved, scored with the uploader's own thresholds.
   claim if succeeds {
     any thresholds.of_rider(_, _, rider) returned fetched {
@@ -145,21 +110,22 @@ fn add_ride(uploader: MaybeStaff<Text>, edit tx: Tx, form: UploadForm) -> Create
   }
 
   // The ride that it replaces goes in the same transaction, and otherwise none does.
-  claim if form.replaces is some(id) {
+  claim if prepared.replaces is some(id) {
     if succeeds { remove_replaced(sent_id: id) returned _ }
   } else {
     Tx.must_change never called
   }
 
-  (own, new) = (access.own_rides(uploader), form.upload.ride)
+  own = access.own_rides(uploader)
+  (new, samples_hash) = (prepared.upload.ride, prepared.upload.samples_hash)
 
   // This comes first, so that it makes room. A later refusal rolls it back.
-  if form.replaces is some(id) { remove_replaced(uploader, edit tx, id) }
+  if prepared.replaces is some(id) { remove_replaced(uploader, edit tx, id) }
   new_rides.check_room(uploader, edit tx, uploader.caller.id)
 
   added = tx.execute_one<NotedRide>("""
     insert into {own} (id, day, seconds, normalized_power, samples_hash)
-    values ({new.id}, {new.day}, {new.seconds}, {new.normalized_power}, {form.upload.samples_hash})
+    values ({new.id}, {new.day}, {new.seconds}, {new.normalized_power}, {samples_hash})
     on conflict (rider_id, day, samples_hash) do nothing returning *
     """)
     else fail new_rides.duplicate()
