@@ -39,8 +39,8 @@ pub spec fn follows(before: Loads, stress: Stress, after: Loads) -> Bool {
 // What one ride brings to the ledger. It's by hand if it was entered, corrected or both.
 pub data Effort { day: Date, stress: Stress, is_by_hand: Bool = false }
 
-// The loads are those at the end of the day.
-pub data Entry { day: Date, stress: Stress, loads: Loads, stress_by_hand: Stress = 0.00 }
+// A day of the ledger. Its loads are those at its end, and aren't yet rounded to be shown.
+pub data Day { date: Date, stress: Stress, loads: Loads, stress_by_hand: Stress = 0.00 }
 
 spec fn stress_on(efforts: [Effort], day_number: Int) -> Int {
   efforts.sum(effort => if effort.day.day_number() == day_number { effort.stress.units } else { 0 })
@@ -58,35 +58,35 @@ spec fn has_ride_on(efforts: [Effort], day_number: Int) -> Bool {
   any effort in efforts { effort.day.day_number() == day_number }
 }
 
-pub spec fn loads_before(entries: [Entry], at: Int) -> Loads {
-  if 1 <= at <= entries.size { entries[at - 1].loads } else { Loads {} }
+pub spec fn loads_before(days: [Day], at: Int) -> Loads {
+  if 1 <= at <= days.size { days[at - 1].loads } else { Loads {} }
 }
 
-// Returns an entry for each day from the first ride's through today, or through the last ride's if
-// that's later. The rides may be in any order.
-pub fn build(efforts: [Effort], today: Date) -> List<Entry> {
+// Returns each day from the first ride's through today, or through the last ride's if that's later.
+// The rides may be in any order.
+pub fn build(efforts: [Effort], today: Date) -> List<Day> {
   claim result.is_empty() == efforts.is_empty()
 
   // It starts on a day with a ride. It reaches today, and only goes further for a ride.
-  claim if result.first() is some(entry) { has_ride_on(efforts, entry.day.day_number()) }
-  claim if result.last() is some(entry) {
-    entry.day.day_number() >= today.day_number()
-      and (entry.day == today or has_ride_on(efforts, entry.day.day_number()))
+  claim if result.first() is some(day) { has_ride_on(efforts, day.date.day_number()) }
+  claim if result.last() is some(day) {
+    day.date.day_number() >= today.day_number()
+      and (day.date == today or has_ride_on(efforts, day.date.day_number()))
   }
 
   // No day is skipped or repeated, and every ride's day is there.
-  claim every at, entry in result { entry.day.day_number() == result[0].day.day_number() + at }
+  claim every at, day in result { day.date.day_number() == result[0].date.day_number() + at }
   claim every effort in efforts {
-    0 <= effort.day.day_number() - result[0].day.day_number() < result.size
+    0 <= effort.day.day_number() - result[0].date.day_number() < result.size
   }
 
   // A day has the stress of its own rides, each once, and its loads follow from the day before.
-  claim every entry in result {
-    entry.stress.units == stress_on(efforts, entry.day.day_number())
-      and entry.stress_by_hand.units == by_hand_on(efforts, entry.day.day_number())
+  claim every day in result {
+    day.stress.units == stress_on(efforts, day.date.day_number())
+      and day.stress_by_hand.units == by_hand_on(efforts, day.date.day_number())
   }
 
-  claim every at, entry in result { follows(loads_before(result, at), entry.stress, entry.loads) }
+  claim every at, day in result { follows(loads_before(result, at), day.stress, day.loads) }
 
   day_numbers = efforts.map(effort => Int(effort.day.day_number()))
   first = day_numbers.min() else return []
@@ -94,26 +94,26 @@ pub fn build(efforts: [Effort], today: Date) -> List<Entry> {
 
   by_hand = daily_stress(efforts.filter(effort => effort.is_by_hand), first, last - first + 1)
 
-  var entries = List<Entry>(), loads = Loads {}
+  var days = List<Day>(), loads = Loads {}
   for at, stress in daily_stress(efforts, first, last - first + 1) {
-    invariant entries.size == at and loads == loads_before(entries, at)
-    invariant every i, entry in entries {
-      entry.day.day_number() == first + i
-        and entry.stress.units == stress_on(efforts, first + i)
-        and entry.stress_by_hand.units == by_hand_on(efforts, first + i)
-        and follows(loads_before(entries, i), entry.stress, entry.loads)
+    invariant days.size == at and loads == loads_before(days, at)
+    invariant every i, day in days {
+      day.date.day_number() == first + i
+        and day.stress.units == stress_on(efforts, first + i)
+        and day.stress_by_hand.units == by_hand_on(efforts, first + i)
+        and follows(loads_before(days, i), day.stress, day.loads)
     }
 
     loads = loads.after(stress)
-    entries.push(Entry {
-      day: Date.from_day_number(first + at),
+    days.push(Day {
+      date: Date.from_day_number(first + at),
       stress,
       loads,
       stress_by_hand: by_hand[at],
     })
   }
 
-  entries
+  days
 }
 
 fn daily_stress(efforts: [Effort], first: Int, day_count: Size) -> List<Stress> {

@@ -10,25 +10,25 @@ import server/sheets
 import server/verbs { Verbs }
 import ./access
 import ./thresholds
-import ./training { Line, Ride, Training }
+import ./training { Ride, ShownDay, Training }
 
 pub fn add_routes(edit router: http.Router<Text>) {
   router.read("GET /riders/:rider/ledger", show_ledger)
   router.read("GET /riders/:rider/ledger.csv", export_ledger)
 }
 
-data Ledger is Json { days: List<Line> }
+data Ledger is Json { days: List<ShownDay> }
 
 fn show_ledger(viewer: MaybeStaff<Text>, request: Request, rider: Str) -> Ledger {
   // It's the ledger of this rider's training, as of today in UTC.
-  claim if succeeds { compute_lines returned result.days }
-  claim before compute_lines(_, fetched, today) {
+  claim if succeeds { compute_days returned result.days }
+  claim before compute_days(_, fetched, today) {
     training_of(rider: rider) returned fetched
       and any Clock.now() returned now { today == time.date(now) }
   }
 
   stored = db.snapshot(tx => training_of(viewer, edit tx, rider))
-  Ledger { days: compute_lines(request, stored, time.date(Clock.now())) }
+  Ledger { days: compute_days(request, stored, time.date(Clock.now())) }
 }
 
 fn training_of(viewer: MaybeStaff<Text>, edit tx: Tx, rider: Str) -> Training {
@@ -47,23 +47,24 @@ fn training_of(viewer: MaybeStaff<Text>, edit tx: Tx, rider: Str) -> Training {
 }
 
 // Other requests run meanwhile, since a ledger may be decades long.
-fn compute_lines(request: Request, stored: Training, today: Date) -> List<Line> {
-  claim if succeeds { result == stored.lines(today) }
+fn compute_days(request: Request, stored: Training, today: Date) -> List<ShownDay> {
+  claim if succeeds { result == stored.days(today) }
 
-  request.compute(() => stored.lines(today))
+  request.compute(() => stored.days(today))
 }
 
 fn export_ledger(viewer: MaybeStaff<Text>, request: Request, rider: Str) -> http.Response {
-  // The sheet is given each of that ledger's lines, once and in order.
-  claim before csv.Writer.write_record<Line>(_, written) {
+  // The sheet is given each of that ledger's days, once and in order.
+  claim before csv.Writer.write_record<ShownDay>(_, written) {
     any show_ledger(_, _, asked) returned shown {
-      asked == rider and shown.days.get(csv.Writer.write_record<Line>.calls.size) == some(written)
+      asked == rider
+        and shown.days.get(csv.Writer.write_record<ShownDay>.calls.size) == some(written)
     }
   }
 
   claim if succeeds {
     any show_ledger(_, _, _) returned shown {
-      csv.Writer.write_record<Line>.calls.size == shown.days.size
+      csv.Writer.write_record<ShownDay>.calls.size == shown.days.size
     }
   }
 
@@ -71,12 +72,12 @@ fn export_ledger(viewer: MaybeStaff<Text>, request: Request, rider: Str) -> http
   claim before members_sql.get(id) { show_ledger(rider: id) returned _ }
 
   var sheet = csv.Writer.for_people(',')
-  sheet.write_header<Line>()
+  sheet.write_header<ShownDay>()
   days = show_ledger(viewer, request, rider).days
-  for at, line in days {
-    invariant csv.Writer.write_record<Line>.calls.size == at
+  for at, day in days {
+    invariant csv.Writer.write_record<ShownDay>.calls.size == at
 
-    sheet.write_record(line) catch _ { panic("a line has the header's columns") }
+    sheet.write_record(day) catch _ { panic("a day has the header's columns") }
   }
 
   // The file is named for the rider, since a coach saves one for each.

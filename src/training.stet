@@ -7,7 +7,7 @@ import sql { Row }
 import time { Date }
 import uuid { Uuid }
 import ./copies { Candidate, RideCopy }
-import ./ledger { Effort, Entry, Load }
+import ./ledger { Effort, Load }
 import ./power { Hundredths, Power }
 import ./scoring {
   CorrectedStress, Estimate, Intensity, Seconds, Stress, Threshold, Thresholds, is_nearest,
@@ -126,8 +126,8 @@ pub fn NotedRide.scored(self, history: Thresholds, candidates: [Candidate]) -> S
 // All that a rider's ledger is worked out from.
 pub data Training { rides: List<Ride>, history: Thresholds }
 
-// A day of the ledger, as it's shown.
-pub data Line is Json, Csv {
+// A `ledger.Day` as it's shown, with its loads rounded.
+pub data ShownDay is Json, Csv {
   day: Date,
   stress: Stress,
   chronic_load: Hundredths,
@@ -135,44 +135,44 @@ pub data Line is Json, Csv {
   stress_by_hand: Stress,
 }
 
-pub fn Training.lines(self, today: Date) -> List<Line> {
+pub fn Training.days(self, today: Date) -> List<ShownDay> {
   claim result.is_empty() == @rides.is_empty()
 
   // It starts on a day with a ride. It reaches today, and only goes further for a ride.
-  claim if result.first() is some(line) { @has_ride_on(line.day.day_number()) }
-  claim if result.last() is some(line) {
-    line.day.day_number() >= today.day_number()
-      and (line.day == today or @has_ride_on(line.day.day_number()))
+  claim if result.first() is some(shown) { @has_ride_on(shown.day.day_number()) }
+  claim if result.last() is some(shown) {
+    shown.day.day_number() >= today.day_number()
+      and (shown.day == today or @has_ride_on(shown.day.day_number()))
   }
 
   // No day is skipped or repeated, and every ride's day is there.
-  claim every at, line in result { line.day.day_number() == result[0].day.day_number() + at }
+  claim every at, shown in result { shown.day.day_number() == result[0].day.day_number() + at }
   claim every ride in @rides {
     0 <= ride.day.day_number() - result[0].day.day_number() < result.size
   }
 
   // A day has the stress of its own rides, each once.
-  claim every line in result { line.stress.units == @stress_on(line.day.day_number()) }
+  claim every shown in result { shown.stress.units == @stress_on(shown.day.day_number()) }
 
   // Its stress by hand is that of the ones that were entered, corrected or both.
-  claim every line in result {
-    line.stress_by_hand.units == @by_hand_on(line.day.day_number())
+  claim every shown in result {
+    shown.stress_by_hand.units == @by_hand_on(shown.day.day_number())
   }
 
   // The chronic column has the 42-day load and the acute one the 7-day load, to a hundredth.
-  claim every at, line in result {
-    is_nearest(line.chronic_load.units, @load_after(result[0].day, at + 1, 42), 10_000)
-      and is_nearest(line.acute_load.units, @load_after(result[0].day, at + 1, 7), 10_000)
+  claim every at, shown in result {
+    is_nearest(shown.chronic_load.units, @load_after(result[0].day, at + 1, 42), 10_000)
+      and is_nearest(shown.acute_load.units, @load_after(result[0].day, at + 1, 7), 10_000)
   }
 
-  entries = ledger.build(@efforts(), today)
-  proof loads_are_carried(self, entries, entries.size)
-  entries.map(entry => Line {
-    day: entry.day,
-    stress: entry.stress,
-    chronic_load: rounded(entry.loads.chronic),
-    acute_load: rounded(entry.loads.acute),
-    stress_by_hand: entry.stress_by_hand,
+  days = ledger.build(@efforts(), today)
+  proof loads_are_carried(self, days, days.size)
+  days.map(day => ShownDay {
+    day: day.date,
+    stress: day.stress,
+    chronic_load: rounded(day.loads.chronic),
+    acute_load: rounded(day.loads.acute),
+    stress_by_hand: day.stress_by_hand,
   })
 }
 
@@ -242,17 +242,17 @@ spec fn Training.load_after(self, first: Date, count: Int, period: Int) -> Int {
   ((period - 1) * @load_after(first, count - 1, period) + 10_000 * stress) / period
 }
 
-proof fn loads_are_carried(training: Training, entries: [Entry], count: Int) {
-  require 0 <= count <= entries.size
-  require every at, entry in entries {
-    entry.stress.units == training.stress_on(entries[0].day.day_number() + at)
-      and ledger.follows(ledger.loads_before(entries, at), entry.stress, entry.loads)
+proof fn loads_are_carried(training: Training, days: [ledger.Day], count: Int) {
+  require 0 <= count <= days.size
+  require every at, day in days {
+    day.stress.units == training.stress_on(days[0].date.day_number() + at)
+      and ledger.follows(ledger.loads_before(days, at), day.stress, day.loads)
   }
 
   claim every at in 0..count {
-    entries[at].loads.chronic.units == training.load_after(entries[0].day, at + 1, 42)
-      and entries[at].loads.acute.units == training.load_after(entries[0].day, at + 1, 7)
+    days[at].loads.chronic.units == training.load_after(days[0].date, at + 1, 42)
+      and days[at].loads.acute.units == training.load_after(days[0].date, at + 1, 7)
   }
 
-  if count > 0 { loads_are_carried(training, entries, count - 1) }
+  if count > 0 { loads_are_carried(training, days, count - 1) }
 }

@@ -9,23 +9,35 @@ fn ride(on_day: Int, seconds: Seconds, normalized_power: Power?) -> Ride {
 test "each ride is scored on its own day, and the loads are in their own columns" {
   history = Thresholds { starting: 250, changes: [ThresholdChange { day: day(2), watts: 125 }] }
   rides = [ride(2, 1_800, 250.00), ride(0, 3_600, 250.00), ride(2, 29, none), ride(2, 36, 125.00)]
-  expect Training { rides, history }.lines(day(3)) == [
-    Line {
+  expect Training { rides, history }.days(day(3)) == [
+    ShownDay {
       day: day(0),
       stress: 100.00,
       chronic_load: 2.38,
       acute_load: 14.29,
       stress_by_hand: 0.00,
     },
-    Line { day: day(1), stress: 0.00, chronic_load: 2.32, acute_load: 12.24, stress_by_hand: 0.00 },
-    Line {
+    ShownDay {
+      day: day(1),
+      stress: 0.00,
+      chronic_load: 2.32,
+      acute_load: 12.24,
+      stress_by_hand: 0.00,
+    },
+    ShownDay {
       day: day(2),
       stress: 201.00,
       chronic_load: 7.05,
       acute_load: 39.21,
       stress_by_hand: 0.00,
     },
-    Line { day: day(3), stress: 0.00, chronic_load: 6.89, acute_load: 33.61, stress_by_hand: 0.00 },
+    ShownDay {
+      day: day(3),
+      stress: 0.00,
+      chronic_load: 6.89,
+      acute_load: 33.61,
+      stress_by_hand: 0.00,
+    },
   ]
 }
 
@@ -38,8 +50,8 @@ test "a day's stress by hand has each entered or corrected ride once, at the str
     Ride { ..entered, corrected_stress: 0.10 },
     Ride { ..ride(0, 29, none), corrected_stress: 0.01 },
   ]
-  lines = Training { rides, history: Thresholds { starting: 250, changes: [] } }.lines(day(1))
-  expect lines.map(line => "{line.stress} {line.stress_by_hand}") == ["126.11 26.11", "0.00 0.00"]
+  days = Training { rides, history: Thresholds { starting: 250, changes: [] } }.days(day(1))
+  expect days.map(shown => "{shown.stress} {shown.stress_by_hand}") == ["126.11 26.11", "0.00 0.00"]
 }
 
 expect rounded(0.004_999) == 0.00

@@ -3,11 +3,11 @@ part of training
 
 // A day with no rides adds nothing, and neither load is shown higher than the day before.
 pub proof fn rest_adds_nothing(training: Training, today: Date, at: Int) {
-  claim if training.lines(today) returns lines and 1 <= at < lines.size {
-    if every ride in training.rides { ride.day != lines[at].day } {
-      lines[at].stress == 0.00
-        and lines[at].chronic_load <= lines[at - 1].chronic_load
-        and lines[at].acute_load <= lines[at - 1].acute_load
+  claim if training.days(today) returns days and 1 <= at < days.size {
+    if every ride in training.rides { ride.day != days[at].day } {
+      days[at].stress == 0.00
+        and days[at].chronic_load <= days[at - 1].chronic_load
+        and days[at].acute_load <= days[at - 1].acute_load
     }
   }
 }
@@ -44,14 +44,14 @@ pub proof fn later_thresholds_leave_the_past(
 ) {
   require agree_through(before, after, day)
 
-  claim if before.lines(today) returns was and after.lines(later) returns now {
+  claim if before.days(today) returns was and after.days(later) returns now {
     every at in 0..min(was.size, now.size) {
       if was[at].day <= day { now[at] == was[at] }
     }
   }
 
-  if before.lines(today) returns was and after.lines(later) returns now and was.size > 0 {
-    // Both start on the same day, so their lines can be compared by position.
+  if before.days(today) returns was and after.days(later) returns now and was.size > 0 {
+    // Both start on the same day, so they can be compared by position.
     prove was[0].day == now[0].day
     prove every at in 0..min(was.size, now.size) {
       if was[at].day <= day { now[at] == was[at] }
@@ -128,17 +128,17 @@ pub proof fn thresholds_leave_a_ride_by_hand(
 pub proof fn thresholds_leave_stress_by_hand(before: Training, after: Training, today: Date) {
   require before.rides == after.rides
 
-  claim if before.lines(today) returns was and after.lines(today) returns now {
-    now.size == was.size and every at, line in was {
-      now[at].day == line.day and now[at].stress_by_hand == line.stress_by_hand
+  claim if before.days(today) returns was and after.days(today) returns now {
+    now.size == was.size and every at, shown in was {
+      now[at].day == shown.day and now[at].stress_by_hand == shown.stress_by_hand
     }
   }
 }
 
 // A day's stress by hand is a part of its stress.
 pub proof fn stress_by_hand_is_a_part(training: Training, today: Date) {
-  claim if training.lines(today) returns lines {
-    every line in lines { line.stress_by_hand <= line.stress }
+  claim if training.days(today) returns days {
+    every shown in days { shown.stress_by_hand <= shown.stress }
   }
 }
 
@@ -182,11 +182,11 @@ pub proof fn a_correction_leaves_other_rides(
 
   spec change =
     stress_of(after.rides[chosen], after.history) - stress_of(before.rides[chosen], before.history)
-  claim if before.lines(today) returns was and after.lines(today) returns now {
-    now.size == was.size and every at, line in was {
-      now[at].day == line.day
-        and now[at].stress.units - line.stress.units
-          == if line.day == before.rides[chosen].day { change } else { 0 }
+  claim if before.days(today) returns was and after.days(today) returns now {
+    now.size == was.size and every at, shown in was {
+      now[at].day == shown.day
+        and now[at].stress.units - shown.stress.units
+          == if shown.day == before.rides[chosen].day { change } else { 0 }
     }
   }
 }
