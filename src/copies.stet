@@ -6,7 +6,7 @@ import time { Date }
 import uuid { Uuid }
 import server/db { Tx }
 import ./access
-import ./training { NotedRide }
+import ./training { StoredRide }
 
 const max_shown = 5
 
@@ -26,7 +26,7 @@ pub data Candidate is Row { ride: RideCopy, samples_hash: List<u8> }
 pub fn find_candidates(
   visible: sql.Rows<access.Rides>,
   edit tx: Tx,
-  shown: [NotedRide],
+  shown: [StoredRide],
 ) -> List<Candidate> {
   claim if succeeds { Tx.all<Candidate> returned result }
 

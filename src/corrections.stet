@@ -12,7 +12,7 @@ import ./copies
 import ./json_body
 import ./scoring { CorrectedStress }
 import ./thresholds
-import ./training { Note, NotedRide, ScoredRide }
+import ./training { Note, StoredRide, ScoredRide }
 
 pub fn add_routes(edit router: http.Router<Text>) {
   router.change("PUT /rides/:id/correction", correct_ride)
@@ -20,7 +20,7 @@ pub fn add_routes(edit router: http.Router<Text>) {
 }
 
 data Correction is Json { stress: CorrectedStress, note: Note }
-data Corrected is Row { rider_id: Text, ride: NotedRide }
+data Corrected is Row { rider_id: Text, ride: StoredRide }
 
 fn correct_ride(
   coach: Staff<Text>,

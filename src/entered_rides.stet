@@ -13,7 +13,7 @@ import ./new_rides
 import ./scoring { Estimate }
 import ./stream { max_seconds }
 import ./thresholds
-import ./training { Note, NotedRide, ScoredRide }
+import ./training { Note, StoredRide, ScoredRide }
 
 pub fn add_routes(edit router: http.Router<Text>) {
   router.change("POST /riders/:rider/rides", enter_ride)
@@ -34,7 +34,7 @@ fn enter_ride(
   claim if succeeds {
     any thresholds.of_rider(_, _, asked) returned fetched {
       asked == rider
-        and any Tx.execute_one<NotedRide>(_, _) returned some(saved) {
+        and any Tx.execute_one<StoredRide>(_, _) returned some(saved) {
           result.value == saved.scored(fetched, [])
         }
     }
@@ -47,13 +47,13 @@ fn enter_ride(
 
   id = uuid.v4(Random.bytes(16))
   added = match access.writable_rides(author) {
-    :anyones(rows) => tx.execute_one<NotedRide>("""
+    :anyones(rows) => tx.execute_one<StoredRide>("""
       insert into {rows} (rider_id, id, day, seconds, estimate, note)
       values ({rider}, {id}, {new.day}, {new.seconds}, {new.intensity}, {new.note})
       on conflict (rider_id, day, seconds, estimate, note) where note is not null do nothing
       returning *
       """)
-    :own(rows) => tx.execute_one<NotedRide>("""
+    :own(rows) => tx.execute_one<StoredRide>("""
       insert into {rows} (id, day, seconds, estimate, note)
       values ({id}, {new.day}, {new.seconds}, {new.intensity}, {new.note})
       on conflict (rider_id, day, seconds, estimate, note) where note is not null do nothing

@@ -8,7 +8,7 @@ import server/verbs { Verbs }
 import ./access
 import ./copies
 import ./thresholds
-import ./training { NotedRide, Ride, ScoredRide }
+import ./training { StoredRide, Ride, ScoredRide }
 
 pub fn add_routes(edit router: http.Router<Text>) {
   router.query("GET /riders/:rider/rides", list_rides)
@@ -28,7 +28,7 @@ fn list_rides(
   claim if succeeds {
     any thresholds.of_rider(_, _, asked) returned fetched {
       asked == rider
-        and any Tx.page<NotedRide>(_, _, _, _) returned found {
+        and any Tx.page<StoredRide>(_, _, _, _) returned found {
           any copies.find_candidates(_, _, _) returned candidates {
             result.items.size == found.items.size and every at, ride in found.items {
               result.items[at] == ride.scored(fetched, candidates)
@@ -41,12 +41,13 @@ fn list_rides(
   // Their copies are looked for among all the rides that the viewer may see, and no others.
   claim before copies.find_candidates(among, _, shown) {
     access.visible_rides(viewer) returned among
-      and any Tx.page<NotedRide>(_, _, _, _) returned found { shown == found.items }
+      and any Tx.page<StoredRide>(_, _, _, _) returned found { shown == found.items }
   }
 
   history = thresholds.of_rider(viewer, edit tx, rider)
   visible = access.visible_rides(viewer)
-  page = tx.page<NotedRide>(visible.where("rider_id = {rider}"), "day desc, id desc", paging.page())
+  page =
+    tx.page<StoredRide>(visible.where("rider_id = {rider}"), "day desc, id desc", paging.page())
   candidates = copies.find_candidates(visible, edit tx, page.items)
   Page { items: page.items.map(ride => ride.scored(history, candidates)), next: page.next }
 }

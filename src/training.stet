@@ -48,8 +48,9 @@ pub type Note = Text
   where 1 <= it.char_count() <= 200 and not it.has_controls(),
     "has to have 1 to 200 characters, and no control character"
 
-// The notes and the hash are kept out of a Ride, so that a ledger doesn't have to fetch them.
-pub data NotedRide is Row {
+// A ride with the rest of what's stored of it. The notes and the hash are kept out of a Ride, so
+// that a ledger doesn't have to fetch them.
+pub data StoredRide is Row {
   ride: Ride,
   note: Note?,
   correction_note: Note?,
@@ -73,7 +74,7 @@ pub data ScoredRide {
 
 ScoredRide is Json { writes_null = true }
 
-pub fn NotedRide.scored(self, history: Thresholds, candidates: [Candidate]) -> ScoredRide {
+pub fn StoredRide.scored(self, history: Thresholds, candidates: [Candidate]) -> ScoredRide {
   claim result.id == @ride.id and result.day == @ride.day
   claim result.note == @note and result.correction_note == @correction_note
   claim result.seconds == @ride.seconds and result.normalized_power == @ride.normalized_power

@@ -114,14 +114,14 @@ proof fn narrows(changes: [scoring.ThresholdChange], earlier: Date, day: Date) {
 
 // No threshold changes a stress that was entered or corrected, in the list of rides.
 pub proof fn thresholds_leave_a_ride_by_hand(
-  noted: NotedRide,
+  stored: StoredRide,
   one: Thresholds,
   other: Thresholds,
   candidates: [Candidate],
 ) {
-  require noted.ride.estimate is not none or noted.ride.corrected_stress is not none
+  require stored.ride.estimate is not none or stored.ride.corrected_stress is not none
 
-  claim noted.scored(one, candidates).stress == noted.scored(other, candidates).stress
+  claim stored.scored(one, candidates).stress == stored.scored(other, candidates).stress
 }
 
 // Nor does one in the ledger.
@@ -144,19 +144,19 @@ pub proof fn stress_by_hand_is_a_part(training: Training, today: Date) {
 
 // Making, changing or undoing a correction changes nothing else that's shown of its ride.
 pub proof fn a_correction_leaves_its_ride(
-  noted: NotedRide,
+  stored: StoredRide,
   history: Thresholds,
   candidates: [Candidate],
   stress: CorrectedStress?,
   note: Note?,
 ) {
-  spec corrected = NotedRide {
-    ..noted,
-    ride: Ride { ..noted.ride, corrected_stress: stress },
+  spec corrected = StoredRide {
+    ..stored,
+    ride: Ride { ..stored.ride, corrected_stress: stress },
     correction_note: note,
   }
 
-  claim if noted.scored(history, candidates) returns was
+  claim if stored.scored(history, candidates) returns was
       and corrected.scored(history, candidates) returns now {
     now == ScoredRide { ..was, stress: now.stress, correction_note: note }
   }
@@ -193,12 +193,12 @@ pub proof fn a_correction_leaves_other_rides(
 
 // Whatever copies a ride has, nothing else that's shown of it changes.
 pub proof fn copies_leave_their_ride(
-  noted: NotedRide,
+  stored: StoredRide,
   history: Thresholds,
   candidates: [Candidate],
 ) {
-  claim if noted.scored(history, []) returns alone
-      and noted.scored(history, candidates) returns now {
+  claim if stored.scored(history, []) returns alone
+      and stored.scored(history, candidates) returns now {
     now == ScoredRide { ..alone, copies: now.copies }
   }
 }

@@ -16,7 +16,7 @@ import ./ride_file
 import ./rides
 import ./stream { Stream }
 import ./thresholds
-import ./training { NotedRide, Ride, ScoredRide }
+import ./training { StoredRide, Ride, ScoredRide }
 import ./upload_form
 
 pub fn add_routes(edit router: http.Router<Text>) {
@@ -95,7 +95,7 @@ fn add_ride(uploader: MaybeStaff<Text>, edit tx: Tx, prepared: Prepared) -> Crea
   claim if succeeds {
     any thresholds.of_rider(_, _, rider) returned fetched {
       rider == uploader.caller.id
-        and any Tx.execute_one<NotedRide>(_, _) returned some(saved) {
+        and any Tx.execute_one<StoredRide>(_, _) returned some(saved) {
           any copies.find_candidates(_, _, _) returned candidates {
             result.value == saved.scored(fetched, candidates)
           }
@@ -106,7 +106,7 @@ fn add_ride(uploader: MaybeStaff<Text>, edit tx: Tx, prepared: Prepared) -> Crea
   // Its copies are looked for among the rides that the uploader may see, and no others.
   claim before copies.find_candidates(among, _, shown) {
     access.visible_rides(uploader) returned among
-      and any Tx.execute_one<NotedRide>(_, _) returned some(saved) { shown == [saved] }
+      and any Tx.execute_one<StoredRide>(_, _) returned some(saved) { shown == [saved] }
   }
 
   // The ride that it replaces goes in the same transaction, and otherwise none does.
@@ -123,7 +123,7 @@ fn add_ride(uploader: MaybeStaff<Text>, edit tx: Tx, prepared: Prepared) -> Crea
   if prepared.replaces is some(id) { remove_replaced(uploader, edit tx, id) }
   new_rides.check_room(uploader, edit tx, uploader.caller.id)
 
-  added = tx.execute_one<NotedRide>("""
+  added = tx.execute_one<StoredRide>("""
     insert into {own} (id, day, seconds, normalized_power, samples_hash)
     values ({new.id}, {new.day}, {new.seconds}, {new.normalized_power}, {samples_hash})
     on conflict (rider_id, day, samples_hash) do nothing returning *
