@@ -37,10 +37,10 @@ pub spec fn follows(before: Loads, stress: Stress, after: Loads) -> Bool {
 }
 
 // What one ride brings to the ledger. It's by hand if it was entered, corrected or both.
-pub data Effort { day: Date, stress: Stress, is_by_hand: Bool = false }
+pub data Effort { day: Date, stress: Stress, is_by_hand: Bool }
 
 // A day of the ledger. Its loads are those at its end, and aren't yet rounded to be shown.
-pub data Day { date: Date, stress: Stress, loads: Loads, stress_by_hand: Stress = 0.00 }
+pub data Day { date: Date, stress: Stress, loads: Loads, stress_by_hand: Stress }
 
 spec fn stress_on(efforts: [Effort], day_number: Int) -> Int {
   efforts.sum(effort => if effort.day.day_number() == day_number { effort.stress.units } else { 0 })
