@@ -65,6 +65,13 @@ test "the database refuses an entered ride that's there twice, or has part of a 
   })
 }
 
+// Returns the migrations up to the first one that has this SQL, since a step doesn't show its name.
+fn steps_before(excerpt: Str) -> List<db.Step> {
+  first =
+    Migrations.steps.find_where(step => step.statement().with_placeholders().contains(excerpt))
+  copy Migrations.steps[..(first else panic("a migration has that"))]
+}
+
 test "rides from before any could be entered keep their numbers, and can be corrected" {
   rows: [Sql] = [
     "insert into st_member (id, name, stamp) values ('ann', 'ann@example.com', 'a')",
@@ -76,7 +83,7 @@ test "rides from before any could be entered keep their numbers, and can be corr
       """,
   ]
 
-  team.with_old_database(Migrations.steps[..9], rows, () => {
+  team.with_old_database(steps_before("add column estimate"), rows, () => {
     listed = team.coach().get("/riders/ann/rides")
     expect listed.json_at("items.0").ends_with(
       `"normalized_power":200.00,"threshold":250,"intensity":0.800,"stress":64.00,"source":"file",`
@@ -101,13 +108,17 @@ test "rides from before copies were pointed out have theirs" {
       """,
   ]
 
-  team.with_old_database(Migrations.steps[..11], rows, () => {
-    new = upload(join("bo").client, "2027-03-01", "second,watts\n0,100\n2,100\n").text_at("id")
-    listed = team.coach().get("/riders/ann/rides")
-    for at in 0..2 {
-      expect listed.int_at("items.{at}.copies.size") == 2
-      expect listed.text_at("items.{at}.copies.0.id") == listed.text_at("items.{1 - at}.id")
-      expect listed.text_at("items.{at}.copies.1.id") == new
-    }
-  })
+  team.with_old_database(
+    steps_before("create index concurrently if not exists copies "),
+    rows,
+    () => {
+      new = upload(join("bo").client, "2027-03-01", "second,watts\n0,100\n2,100\n").text_at("id")
+      listed = team.coach().get("/riders/ann/rides")
+      for at in 0..2 {
+        expect listed.int_at("items.{at}.copies.size") == 2
+        expect listed.text_at("items.{at}.copies.0.id") == listed.text_at("items.{1 - at}.id")
+        expect listed.text_at("items.{at}.copies.1.id") == new
+      }
+    },
+  )
 }

@@ -46,6 +46,9 @@ fn enter_ride(
   new_rides.check_room(author, edit tx, rider)
 
   id = uuid.v4(Random.bytes(16))
+
+  // These can't be one statement. A coach's insert has to name the rider, and the library refuses a
+  // rider's that does, since it fills that column in itself.
   added = match access.writable_rides(author) {
     :anyones(rows) => tx.execute_one<StoredRide>("""
       insert into {rows} (rider_id, id, day, seconds, estimate, note)

@@ -66,6 +66,8 @@ fn delete_ride(remover: MaybeStaff<Text>, edit tx: Tx, id: Uuid) {
   }
 
   access.check_may_delete(remover, find_ride(remover, edit tx, id))
+
+  // The library gives a rider's rows and a coach's different types, so they can't share an arm.
   match access.writable_rides(remover) {
     :own(rides) => tx.must_change("delete from {rides} where id = {id}")
     :anyones(rides) => tx.must_change("delete from {rides} where id = {id}")
