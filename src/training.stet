@@ -243,6 +243,8 @@ spec fn Training.load_after(self, first: Date, count: Int, period: Int) -> Int {
   ((period - 1) * @load_after(first, count - 1, period) + 10_000 * stress) / period
 }
 
+// Loads that each follow from the day before are the ones that `load_after` defines. It's how
+// `Training.days` gets its claim about the loads from `ledger.build`'s.
 proof fn loads_are_carried(training: Training, days: [ledger.Day], count: Int) {
   require 0 <= count <= days.size
   require every at, day in days {

@@ -1,6 +1,53 @@
-// What must never happen to a rider's ledger. Nothing calls these, and `stet prove` proves them.
+// What must never happen to a ride that's listed, or to a rider's ledger. The program calls none of
+// these, and `stet prove` proves them.
 part of training
 
+// ## A listed ride
+// No threshold changes a stress that was entered or corrected.
+pub proof fn thresholds_leave_a_ride_by_hand(
+  stored: StoredRide,
+  one: Thresholds,
+  other: Thresholds,
+  candidates: [Candidate],
+) {
+  require stored.ride.estimate is not none or stored.ride.corrected_stress is not none
+
+  claim stored.scored(one, candidates).stress == stored.scored(other, candidates).stress
+}
+
+// Making, changing or undoing a correction changes nothing else that's shown of its ride.
+pub proof fn a_correction_leaves_its_ride(
+  stored: StoredRide,
+  history: Thresholds,
+  candidates: [Candidate],
+  stress: CorrectedStress?,
+  note: Note?,
+) {
+  spec corrected = StoredRide {
+    ..stored,
+    ride: Ride { ..stored.ride, corrected_stress: stress },
+    correction_note: note,
+  }
+
+  claim if stored.scored(history, candidates) returns was
+      and corrected.scored(history, candidates) returns now {
+    now == ScoredRide { ..was, stress: now.stress, correction_note: note }
+  }
+}
+
+// Whatever copies a ride has, nothing else that's shown of it changes.
+pub proof fn copies_leave_their_ride(
+  stored: StoredRide,
+  history: Thresholds,
+  candidates: [Candidate],
+) {
+  claim if stored.scored(history, []) returns alone
+      and stored.scored(history, candidates) returns now {
+    now == ScoredRide { ..alone, copies: now.copies }
+  }
+}
+
+// ## The ledger
 // A day with no rides adds nothing, and neither load is shown higher than the day before.
 pub proof fn rest_adds_nothing(training: Training, today: Date, at: Int) {
   claim if training.days(today) returns days and 1 <= at < days.size {
@@ -63,6 +110,7 @@ pub proof fn later_thresholds_leave_the_past(
   }
 }
 
+// Whether the two differ only in thresholds that are dated after `day`.
 spec fn agree_through(before: Training, after: Training, day: Date) -> Bool {
   before.rides == after.rides
     and before.history.starting == after.history.starting
@@ -70,61 +118,7 @@ spec fn agree_through(before: Training, after: Training, day: Date) -> Bool {
       == after.history.changes.filter(change => change.day <= day)
 }
 
-proof fn same_load(
-  before: Training,
-  after: Training,
-  day: Date,
-  first: Date,
-  count: Int,
-  period: Int,
-) {
-  require agree_through(before, after, day), first.day_number() + count - 1 <= day.day_number()
-
-  claim before.load_after(first, count, period) == after.load_after(first, count, period)
-
-  if count > 0 {
-    same_load(before, after, day, first, count - 1, period)
-    same_stress(before, after, day, first.day_number() + count - 1)
-  }
-}
-
-proof fn same_stress(before: Training, after: Training, day: Date, day_number: Int) {
-  require agree_through(before, after, day), day_number <= day.day_number()
-
-  claim before.stress_on(day_number) == after.stress_on(day_number)
-  claim before.by_hand_on(day_number) == after.by_hand_on(day_number)
-
-  prove every ride in before.rides {
-    if ride.day.day_number() == day_number {
-      before.history.on(ride.day) == after.history.on(ride.day)
-    }
-  } by {
-    time.epoch_day_is_monotonic(day, ride.day)
-    narrows(before.history.changes, ride.day, day)
-    narrows(after.history.changes, ride.day, day)
-  }
-}
-
-proof fn narrows(changes: [scoring.ThresholdChange], earlier: Date, day: Date) {
-  require earlier <= day
-
-  claim changes.filter(change => change.day <= day).filter(change => change.day <= earlier)
-    == changes.filter(change => change.day <= earlier)
-}
-
-// No threshold changes a stress that was entered or corrected, in the list of rides.
-pub proof fn thresholds_leave_a_ride_by_hand(
-  stored: StoredRide,
-  one: Thresholds,
-  other: Thresholds,
-  candidates: [Candidate],
-) {
-  require stored.ride.estimate is not none or stored.ride.corrected_stress is not none
-
-  claim stored.scored(one, candidates).stress == stored.scored(other, candidates).stress
-}
-
-// Nor does one in the ledger.
+// No threshold changes a day's stress by hand.
 pub proof fn thresholds_leave_stress_by_hand(before: Training, after: Training, today: Date) {
   require before.rides == after.rides
 
@@ -142,28 +136,8 @@ pub proof fn stress_by_hand_is_a_part(training: Training, today: Date) {
   }
 }
 
-// Making, changing or undoing a correction changes nothing else that's shown of its ride.
-pub proof fn a_correction_leaves_its_ride(
-  stored: StoredRide,
-  history: Thresholds,
-  candidates: [Candidate],
-  stress: CorrectedStress?,
-  note: Note?,
-) {
-  spec corrected = StoredRide {
-    ..stored,
-    ride: Ride { ..stored.ride, corrected_stress: stress },
-    correction_note: note,
-  }
-
-  claim if stored.scored(history, candidates) returns was
-      and corrected.scored(history, candidates) returns now {
-    now == ScoredRide { ..was, stress: now.stress, correction_note: note }
-  }
-}
-
-// In the ledger it adds or drops no day, even at zero. Only its own day's stress moves, and by just
-// as much as its ride's does.
+// A correction adds or drops no day, even at zero. Only its own day's stress moves, and by just as
+// much as its ride's does.
 pub proof fn a_correction_leaves_other_rides(
   before: Training,
   after: Training,
@@ -191,14 +165,49 @@ pub proof fn a_correction_leaves_other_rides(
   }
 }
 
-// Whatever copies a ride has, nothing else that's shown of it changes.
-pub proof fn copies_leave_their_ride(
-  stored: StoredRide,
-  history: Thresholds,
-  candidates: [Candidate],
+// ## Steps toward `later_thresholds_leave_the_past`
+// A load is the same in both through `day`, since each day's stress is.
+proof fn same_load(
+  before: Training,
+  after: Training,
+  day: Date,
+  first: Date,
+  count: Int,
+  period: Int,
 ) {
-  claim if stored.scored(history, []) returns alone
-      and stored.scored(history, candidates) returns now {
-    now == ScoredRide { ..alone, copies: now.copies }
+  require agree_through(before, after, day), first.day_number() + count - 1 <= day.day_number()
+
+  claim before.load_after(first, count, period) == after.load_after(first, count, period)
+
+  if count > 0 {
+    same_load(before, after, day, first, count - 1, period)
+    same_stress(before, after, day, first.day_number() + count - 1)
   }
+}
+
+// A day's stress is the same in both through `day`, since each of its rides has the same threshold.
+proof fn same_stress(before: Training, after: Training, day: Date, day_number: Int) {
+  require agree_through(before, after, day), day_number <= day.day_number()
+
+  claim before.stress_on(day_number) == after.stress_on(day_number)
+  claim before.by_hand_on(day_number) == after.by_hand_on(day_number)
+
+  prove every ride in before.rides {
+    if ride.day.day_number() == day_number {
+      before.history.on(ride.day) == after.history.on(ride.day)
+    }
+  } by {
+    time.epoch_day_is_monotonic(day, ride.day)
+    earlier_changes_are_kept(before.history.changes, ride.day, day)
+    earlier_changes_are_kept(after.history.changes, ride.day, day)
+  }
+}
+
+// Dropping the changes after `day` loses none that an earlier day depends on. That's how
+// `same_stress` gets from `agree_through` to the threshold of a ride's own day.
+proof fn earlier_changes_are_kept(changes: [scoring.ThresholdChange], earlier: Date, day: Date) {
+  require earlier <= day
+
+  claim changes.filter(change => change.day <= day).filter(change => change.day <= earlier)
+    == changes.filter(change => change.day <= earlier)
 }
