@@ -108,17 +108,14 @@ test "rides from before copies were pointed out have theirs" {
       """,
   ]
 
-  team.with_old_database(
-    steps_before("create index concurrently if not exists copies "),
-    rows,
-    () => {
-      new = upload(join("bo").client, "2027-03-01", "second,watts\n0,100\n2,100\n").text_at("id")
-      listed = team.coach().get("/riders/ann/rides")
-      for at in 0..2 {
-        expect listed.int_at("items.{at}.copies.size") == 2
-        expect listed.text_at("items.{at}.copies.0.id") == listed.text_at("items.{1 - at}.id")
-        expect listed.text_at("items.{at}.copies.1.id") == new
-      }
-    },
-  )
+  steps = steps_before("create index concurrently if not exists copies ")
+  team.with_old_database(steps, rows, () => {
+    new = upload(join("bo").client, "2027-03-01", "second,watts\n0,100\n2,100\n").text_at("id")
+    listed = team.coach().get("/riders/ann/rides")
+    for at in 0..2 {
+      expect listed.int_at("items.{at}.copies.size") == 2
+      expect listed.text_at("items.{at}.copies.0.id") == listed.text_at("items.{1 - at}.id")
+      expect listed.text_at("items.{at}.copies.1.id") == new
+    }
+  })
 }
