@@ -4,7 +4,7 @@ import json
 import server/scenarios { Reply, TestClient, day, kill, start, wait }
 import ./team {
   Rider, coach, correct, enter, entry, join, rides_of, set_threshold, steady_file, today_plus,
-  upload, with_server,
+  upload, upload_replacing, with_server,
 }
 
 with scenarios
@@ -14,9 +14,15 @@ type Who = ann | bo
 type DayOffset = Int where -2 <= it <= 1
 
 // These differ only in their high byte.
-table Level | watts: Int {
+table Power | watts: Int {
   low       | 100
   high      | 356
+}
+
+// The intensity of an entered ride.
+table Estimate | thousandths: Int {
+  low          | 100
+  high         | 356
 }
 
 table Length | seconds: Int {
@@ -33,29 +39,26 @@ table Fix | hundredths: Int {
 }
 
 type Action =
-  | ride(Who, DayOffset, Length, Level)
-  | entered_ride(Who, Sender, DayOffset, Level)
-  | replace_oldest(Who, DayOffset, Level)
+  | ride(Who, DayOffset, Length, Power)
+  | entered_ride(Who, Sender, DayOffset, Estimate)
+  | replace_oldest(Who, DayOffset, Power)
   | correct_newest(Who, Fix)
   | undo_newest(Who)
   | delete_oldest(Who, Sender)
-  | set_change(Who, DayOffset, Level)
+  | set_change(Who, DayOffset, Power)
   | remove_change(Who, DayOffset)
-  | correct_starting(Who, Level)
+  | correct_starting(Who, Power)
   | sleep_a_day
 
 type Actions = List<Action> where it.size <= 12
 
-// Days are counted from the scene's first. An entered ride's `level` is its intensity in
-// thousandths, and an uploaded one's is its watts.
-data ModelRide {
-  id: Text = "",
-  day: Int,
-  seconds: Int,
-  level: Int,
-  is_entered: Bool = false,
-  fix: Fix? = none,
-}
+// ## The model
+type Source = file(Power) | entered(Estimate)
+
+// Days are counted from the scene's first.
+data ModelRide { id: Text = "", day: Int, seconds: Int, source: Source, fix: Fix? = none }
+
+fn ModelRide.is_entered(self) -> Bool { @source is :entered(_) }
 
 data Model { rides: List<ModelRide> = [], starting: Int = 250, changes: Map<Int, Int> = Map() }
 
@@ -68,27 +71,21 @@ fn Model.threshold(self, on_day: Int) -> Int {
 // A steady ride's normalized power is its own. This is in hundredths.
 fn Model.computed_stress(self, ride: ModelRide) -> Int? {
   if ride.seconds < 30 { return none }
-  threshold = if ride.is_entered { 1_000 } else { @threshold(ride.day) }
-  (10_000 * ride.seconds * ride.level * ride.level).mul_div(
-    1,
-    3_600 * threshold * threshold,
-    :half_up,
-  ) else panic("it's small")
+
+  // Its intensity is `above` / `below`.
+  (above, below) = match ride.source {
+    :file(power) => (power.watts, @threshold(ride.day))
+    :entered(estimate) => (estimate.thousandths, 1_000)
+  }
+
+  (10_000 * ride.seconds * above * above).mul_div(1, 3_600 * below * below, :half_up)
+    else panic("it's small")
 }
 
 fn Model.stress(self, ride: ModelRide) -> Int? { ride.fix?.hundredths else @computed_stress(ride) }
 
 fn Model.has(self, new: ModelRide) -> Bool {
   @rides.any(ride => ModelRide { ..ride, id: "", fix: none } == new)
-}
-
-// Expects `reply` to have added the ride, unless it's there already.
-fn Model.add(edit self, new: ModelRide, reply: Reply) {
-  if @has(new) {
-    expect reply.status() == 409 and reply.text_at("code") == "duplicate_ride"
-  } else {
-    @rides.push(ModelRide { ..new, id: reply.text_at("id") })
-  }
 }
 
 fn two_places(hundredths: Int) -> Text { "{hundredths / 100}.{(hundredths % 100).zero_pad(2)}" }
@@ -100,7 +97,7 @@ fn Model.ledger(self, today: Int) -> List<Text> {
     rides = @rides.filter(ride => ride.day == on_day)
     stress = rides.sum(ride => @stress(ride) else 0)
     by_hand = rides
-      .filter(ride => ride.is_entered or ride.fix is not none)
+      .filter(ride => ride.is_entered() or ride.fix is not none)
       .sum(ride => @stress(ride) else 0)
     chronic = (41 * chronic + 10_000 * stress) / 42
     acute = (6 * acute + 10_000 * stress) / 7
@@ -115,7 +112,90 @@ fn Model.listed(self) -> List<ModelRide> {
   @rides.sorted_by(ride => (ride.day, ride.id[..])).reversed()
 }
 
-fn expect_same(rider: Rider, model: Model, today: Int) {
+// ## The actions
+// Each sends its request, expects the reply that the model calls for, and updates the model.
+data Subject { rider: Rider, model: Model = Model {} }
+
+fn Subject.client(self, sender: Sender) -> TestClient {
+  if sender == :rider { @rider.client } else { coach() }
+}
+
+// Expects `reply` to have added the ride, unless it's there already.
+fn Subject.expect_added(edit self, new: ModelRide, reply: Reply) {
+  if @model.has(new) {
+    expect reply.status() == 409 and reply.text_at("code") == "duplicate_ride"
+  } else {
+    @model.rides.push(ModelRide { ..new, id: reply.text_at("id") })
+  }
+}
+
+fn Subject.upload_ride(edit self, on_day: Int, seconds: Int, power: Power) {
+  reply = upload(@rider.client, today_plus(on_day), steady_file(seconds, power.watts))
+  @expect_added(ModelRide { day: on_day, seconds, source: :file(power) }, reply)
+}
+
+fn Subject.enter_ride(edit self, sender: Sender, on_day: Int, estimate: Estimate) {
+  new = ModelRide { day: on_day, seconds: Length.long.seconds, source: :entered(estimate) }
+  body = entry(today_plus(on_day), new.seconds, "0.{estimate.thousandths}")
+  @expect_added(new, enter(@client(sender), @rider, body))
+}
+
+fn Subject.replace_oldest(edit self, on_day: Int, power: Power) {
+  oldest = @model.rides.first() else return
+  new = ModelRide { day: on_day, seconds: Length.long.seconds, source: :file(power) }
+  file = steady_file(new.seconds, power.watts)
+  reply = upload_replacing(@rider.client, oldest.id, today_plus(on_day), file)
+  if oldest.is_entered() {
+    if not @model.has(new) { _ = @model.rides.remove(0) }
+    @expect_added(new, reply)
+  } else {
+    expect reply.status() == 409 and reply.text_at("code") == "not_entered"
+  }
+}
+
+fn Subject.correct_newest(edit self, fix: Fix) {
+  edit newest = @model.rides.last() else return
+  expect correct(newest.id, two_places(fix.hundredths), fix.name).status() == 200
+  newest.fix = fix
+}
+
+fn Subject.undo_newest(edit self) {
+  edit newest = @model.rides.last() else return
+  status = coach().delete("/rides/{newest.id}/correction").status()
+  expect status == if newest.fix is none { 404 } else { 204 }
+  newest.fix = none
+}
+
+fn Subject.delete_oldest(edit self, sender: Sender) {
+  oldest = @model.rides.first() else return
+  status = @client(sender).delete("/rides/{oldest.id}").status()
+  expect status == match sender {
+    :rider => if oldest.fix is none { 204 } else { 409 }
+    :coach => if oldest.is_entered() { 204 } else { 403 }
+  }
+
+  if status == 204 { _ = @model.rides.remove(0) }
+}
+
+fn Subject.set_change(edit self, on_day: Int, watts: Int) {
+  expect set_threshold(@rider, today_plus(on_day), watts).status() == 204
+  @model.changes[on_day] = watts
+}
+
+fn Subject.remove_change(edit self, on_day: Int) {
+  status = coach().delete("{@rider.path}/thresholds/{today_plus(on_day)}").status()
+  expect status == if @model.changes.has(on_day) { 204 } else { 404 }
+  _ = @model.changes.swap_remove(on_day)
+}
+
+fn Subject.correct_starting(edit self, watts: Int) {
+  expect coach().put("{@rider.path}/starting-threshold", "\{\"watts\":{watts}}").status() == 204
+  @model.starting = watts
+}
+
+// ## What's compared after each action
+fn expect_same(subject: Subject, today: Int) {
+  (rider, model) = (subject.rider, subject.model)
   rows = model.ledger(today)
   sheet = coach().get("{rider.path}/ledger.csv").body
   columns = ["stress", "chronic_load", "acute_load", "stress_by_hand"]
@@ -133,7 +213,7 @@ fn expect_same(rider: Rider, model: Model, today: Int) {
     expect listed.text_at("items.{at}.id") == ride.id
     expect listed.int_at("items.{at}.seconds") == ride.seconds
     expect listed.int_at("items.{at}.threshold") == model.threshold(ride.day)
-    expect listed.text_at("items.{at}.source") == if ride.is_entered { "entered" } else { "file" }
+    expect listed.text_at("items.{at}.source") == if ride.is_entered() { "entered" } else { "file" }
     for (name, stress) in [
       ("stress", model.stress(ride)),
       ("computed_stress", model.computed_stress(ride)),
@@ -141,20 +221,20 @@ fn expect_same(rider: Rider, model: Model, today: Int) {
       expect listed.json_at("items.{at}.{name}") == (stress.map(n => two_places(n)) else "null")
     }
 
-    expect listed.json_at("items.{at}.note") == if ride.is_entered { `"A race"` } else { "null" }
+    expect listed.json_at("items.{at}.note") == if ride.is_entered() { `"A race"` } else { "null" }
     expect listed.json_at("items.{at}.correction_note")
       == (ride.fix.map(fix => "\"{fix.name}\"") else "null")
   }
 }
 
-// `owners` are the riders whose rides the viewer may see.
-fn copies_of(ride: ModelRide, owners: [Rider], models: [Model]) -> Text {
+// `visible` are the riders whose rides the viewer may see.
+fn copies_of(ride: ModelRide, visible: [Subject]) -> Text {
   var found = List<(Int, Text, Text)>()
-  for at, model in models {
-    for other in model.rides {
-      if ride.is_entered or other.is_entered or other.id == ride.id { continue }
-      if other.seconds == ride.seconds and other.level == ride.level {
-        found.push((other.day, other.id, owners[at].id))
+  for owner in visible {
+    for other in owner.model.rides {
+      if ride.is_entered() or other.id == ride.id { continue }
+      if other.seconds == ride.seconds and other.source == ride.source {
+        found.push((other.day, other.id, owner.rider.id))
       }
     }
   }
@@ -166,92 +246,51 @@ fn copies_of(ride: ModelRide, owners: [Rider], models: [Model]) -> Text {
   "[{items.join(",")}]"
 }
 
-fn expect_same_copies(riders: [Rider], models: [Model]) {
-  for who, rider in riders {
-    (own, coachs) = (rides_of(rider), coach().get("{rider.path}/rides"))
-    for at, ride in models[who].listed() {
-      expect own.json_at("items.{at}.copies") == copies_of(ride, [rider], [models[who]])
-      expect coachs.json_at("items.{at}.copies") == copies_of(ride, riders, models)
-    }
+fn expect_same_copies(subject: Subject, everyone: [Subject]) {
+  (own, coachs) = (rides_of(subject.rider), coach().get("{subject.rider.path}/rides"))
+  for at, ride in subject.model.listed() {
+    expect own.json_at("items.{at}.copies") == copies_of(ride, [subject])
+    expect coachs.json_at("items.{at}.copies") == copies_of(ride, everyone)
   }
 }
 
-fn Sender.client(self, rider: Rider) -> TestClient {
-  if self == :rider { rider.client } else { coach() }
+// ## The scenes
+data Scene { subjects: List<Subject>, today: Int = 0 }
+
+fn Scene.subject(self, who: Who) -> edit Subject { @subjects[Int(who)] }
+
+fn Scene.sleep_a_day(edit self) {
+  kill()
+  wait(day)
+  start([])
+  @today += 1
+}
+
+fn Scene.carry_out(edit self, action: Action) {
+  match action {
+    :ride(who, on_day, length, power) => @subject(who).upload_ride(on_day, length.seconds, power)
+    :entered_ride(who, sender, on_day, estimate) =>
+      @subject(who).enter_ride(sender, on_day, estimate)
+    :replace_oldest(who, on_day, power) => @subject(who).replace_oldest(on_day, power)
+    :correct_newest(who, fix) => @subject(who).correct_newest(fix)
+    :undo_newest(who) => @subject(who).undo_newest()
+    :delete_oldest(who, sender) => @subject(who).delete_oldest(sender)
+    :set_change(who, on_day, power) => @subject(who).set_change(on_day, power.watts)
+    :remove_change(who, on_day) => @subject(who).remove_change(on_day)
+    :correct_starting(who, power) => @subject(who).correct_starting(power.watts)
+    :sleep_a_day => @sleep_a_day()
+  }
 }
 
 fn play(actions: [Action]) {
   with_server(() => {
-    riders = [join("ann"), join("bo")]
-    var models = [Model {}, Model {}], today = 0
+    var scene = Scene { subjects: Who.all.map(who => Subject { rider: join(who.name) }) }
     for action in actions {
-      match action {
-        :ride(who, offset, length, level) => {
-          (seconds, watts) = (length.seconds, level.watts)
-          reply = upload(riders[Int(who)].client, today_plus(offset), steady_file(seconds, watts))
-          models[Int(who)].add(ModelRide { day: offset, seconds, level: watts }, reply)
-        }
-        :entered_ride(who, sender, offset, level) => {
-          rider = riders[Int(who)]
-          reply =
-            enter(sender.client(rider), rider, entry(today_plus(offset), 300, "0.{level.watts}"))
-          new = ModelRide { day: offset, seconds: 300, level: level.watts, is_entered: true }
-          models[Int(who)].add(new, reply)
-        }
-        :replace_oldest(who, offset, level) => if models[Int(who)].rides.first() is some(oldest) {
-          file = steady_file(300, level.watts)
-          reply =
-            team.upload_replacing(riders[Int(who)].client, oldest.id, today_plus(offset), file)
-          if oldest.is_entered {
-            new = ModelRide { day: offset, seconds: 300, level: level.watts }
-            if not models[Int(who)].has(new) { _ = models[Int(who)].rides.remove(0) }
-            models[Int(who)].add(new, reply)
-          } else {
-            expect reply.status() == 409 and reply.text_at("code") == "not_entered"
-          }
-        }
-        :correct_newest(who, fix) => if edit models[Int(who)].rides.last() is some(newest) {
-          expect correct(newest.id, two_places(fix.hundredths), fix.name).status() == 200
-          newest.fix = fix
-        }
-        :undo_newest(who) => if edit models[Int(who)].rides.last() is some(newest) {
-          status = coach().delete("/rides/{newest.id}/correction").status()
-          expect status == if newest.fix.take() is none { 404 } else { 204 }
-        }
-        :delete_oldest(who, sender) => if models[Int(who)].rides.first() is some(oldest) {
-          status = sender.client(riders[Int(who)]).delete("/rides/{oldest.id}").status()
-          expect status == match sender {
-            :rider => if oldest.fix is none { 204 } else { 409 }
-            :coach => if oldest.is_entered { 204 } else { 403 }
-          }
-
-          if status == 204 { _ = models[Int(who)].rides.remove(0) }
-        }
-        :set_change(who, offset, level) => {
-          expect set_threshold(riders[Int(who)], today_plus(offset), level.watts).status() == 204
-          models[Int(who)].changes[offset] = level.watts
-        }
-        :remove_change(who, offset) => {
-          status =
-            coach().delete("{riders[Int(who)].path}/thresholds/{today_plus(offset)}").status()
-          expect status
-            == if models[Int(who)].changes.swap_remove(offset) is none { 404 } else { 204 }
-        }
-        :correct_starting(who, level) => {
-          body = "\{\"watts\":{level.watts}}"
-          expect coach().put("{riders[Int(who)].path}/starting-threshold", body).status() == 204
-          models[Int(who)].starting = level.watts
-        }
-        :sleep_a_day => {
-          kill()
-          wait(day)
-          start([])
-          today += 1
-        }
+      scene.carry_out(action)
+      for subject in scene.subjects {
+        expect_same(subject, scene.today)
+        expect_same_copies(subject, scene.subjects)
       }
-
-      for at, rider in riders { expect_same(rider, models[at], today) }
-      expect_same_copies(riders, models)
     }
   })
 }
