@@ -1,5 +1,5 @@
-// A training load ledger for a cycling team, as an HTTP API on Postgres. Any number of copies can
-// share the database. NOTES.md lists the rules that must always hold.
+// A training load ledger for a cycling team, as an HTTP API on Postgres. Any number of instances
+// can share the database. NOTES.md lists the rules that must always hold.
 import cores
 import settings
 import smtp
@@ -62,8 +62,8 @@ fn main() {
   http_config.validate(host)
   _ = mail_relay()
 
-  // Transactions behave as if they ran one at a time, across all copies of the server. So what a
-  // handler has checked is still true when it commits.
+  // Transactions behave as if they ran one at a time, across all instances of the server. So what
+  // a handler has checked is still true when it commits.
   var opened = db.open_from_settings(db.all_serializable())
   opened.migrate<database.Migrations>()
 

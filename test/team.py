@@ -13,17 +13,17 @@ COACH = {"email": "coach@example.com", "password": "a whistle and a stopwatch"}
 FIRST_DAY = datetime.date(1980, 1, 1)
 
 
-def port_of(copy):
-    """Several copies of the server can share the database. They're numbered from 0."""
-    return int(os.environ["PORT"]) + copy
+def port_of(instance):
+    """Several instances of the server can share the database. They're numbered from 0."""
+    return int(os.environ["PORT"]) + instance
 
 
-def call(method, path, token=None, body=None, content_type="application/json", copy=0):
+def call(method, path, token=None, body=None, content_type="application/json", instance=0):
     headers = {"content-type": content_type}
     if token:
         headers["authorization"] = f"Bearer {token}"
     data = json.dumps(body).encode() if isinstance(body, dict) else body
-    request = urllib.request.Request(f"http://127.0.0.1:{port_of(copy)}{path}", data, headers, method=method)
+    request = urllib.request.Request(f"http://127.0.0.1:{port_of(instance)}{path}", data, headers, method=method)
     try:
         with urllib.request.urlopen(request, timeout=60) as reply:
             return reply.status, reply.read().decode("utf-8-sig")
@@ -36,24 +36,24 @@ def expect(status, reply):
     return reply[1]
 
 
-def upload(token, text, day=FIRST_DAY, replaces=None, copy=0):
+def upload(token, text, day=FIRST_DAY, replaces=None, instance=0):
     fields = {"day": day} | ({"replaces": replaces} if replaces else {})
     form = "".join(f'--edge\r\nContent-Disposition: form-data; name="{name}"\r\n\r\n{value}\r\n' for name, value in fields.items())
     form += (
         '--edge\r\nContent-Disposition: form-data; name="file"; filename="ride.csv"\r\n\r\n'
         f"{text}\r\n--edge--\r\n"
     )
-    return call("POST", "/rides", token, form.encode(), "multipart/form-data; boundary=edge", copy)
+    return call("POST", "/rides", token, form.encode(), "multipart/form-data; boundary=edge", instance)
 
 
-def enter(token, rider, note, day=FIRST_DAY, seconds=3600, intensity=1, copy=0):
+def enter(token, rider, note, day=FIRST_DAY, seconds=3600, intensity=1, instance=0):
     ride = {"day": str(day), "seconds": seconds, "intensity": intensity, "note": note}
-    return call("POST", f"/riders/{rider}/rides", token, ride, copy=copy)
+    return call("POST", f"/riders/{rider}/rides", token, ride, instance=instance)
 
 
-def wait_for_log(pattern, copy=0):
+def wait_for_log(pattern, instance=0):
     for _ in range(600):
-        with open(f"server{copy}.log") as log:
+        with open(f"server{instance}.log") as log:
             if found := re.search(pattern, log.read()):
                 return found
         time.sleep(0.1)
@@ -73,23 +73,23 @@ def join(coach, rider):
 
 
 @contextlib.contextmanager
-def server(coach_email=COACH["email"], copy=0):
+def server(coach_email=COACH["email"], instance=0):
     """Runs the server, and yields the coach's token."""
     settings = {
-        "PORT": str(port_of(copy)),
+        "PORT": str(port_of(instance)),
         "COACH_EMAIL": coach_email,
         "COACH_PASSWORD": COACH["password"],
         "MAIL_FROM": "ledger@example.com",
         "SMTP": "log",
     }
 
-    with open(f"server{copy}.log", "w") as log:
+    with open(f"server{instance}.log", "w") as log:
         process = subprocess.Popen([os.environ["PROGRAM"]], env=os.environ | settings, stdout=log, stderr=log)
     try:
-        wait_for_log("listening", copy)
-        yield json.loads(expect(200, call("POST", "/login", body=COACH | {"email": coach_email}, copy=copy)))["token"]
+        wait_for_log("listening", instance)
+        yield json.loads(expect(200, call("POST", "/login", body=COACH | {"email": coach_email}, instance=instance)))["token"]
     except BaseException:
-        with open(f"server{copy}.log") as log:
+        with open(f"server{instance}.log") as log:
             print(log.read()[-3000:])
         raise
     finally:

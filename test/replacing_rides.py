@@ -1,5 +1,5 @@
 #!/usr/bin/env python3
-"""Replaces entered rides on two copies of the server at once, while a coach corrects them and
+"""Replaces entered rides on two instances of the server at once, while a coach corrects them and
 reads the ledger."""
 import datetime
 import json
@@ -12,25 +12,25 @@ DAY = datetime.datetime.now(datetime.timezone.utc).date()
 ENTERED, CORRECTED, UPLOADED = 100, 50, [1, 2]  # Each of the rides has its own stress.
 
 
-def stress(coach, rider, copy):
-    days = json.loads(expect(200, call("GET", f"/riders/{rider['id']}/ledger", coach, copy=copy)))["days"]
+def stress(coach, rider, instance):
+    days = json.loads(expect(200, call("GET", f"/riders/{rider['id']}/ledger", coach, instance=instance)))["days"]
     return sum(day["stress"] for day in days)
 
 
 def race(pool, coach, rider):
     entered = json.loads(expect(201, enter(coach, rider["id"], "A race", DAY)))["id"]
 
-    def replace(copy):
-        text = "second,watts\n" + "".join(f"{at},250\n" for at in range(36 * UPLOADED[copy]))
-        return upload(rider["token"], text, DAY, entered, copy)
+    def replace(instance):
+        text = "second,watts\n" + "".join(f"{at},250\n" for at in range(36 * UPLOADED[instance]))
+        return upload(rider["token"], text, DAY, entered, instance)
 
-    def read_until_done(copy):
-        seen = {stress(coach, rider, copy)}
+    def read_until_done(instance):
+        seen = {stress(coach, rider, instance)}
         while not all(running.done() for running in uploads):
-            seen.add(stress(coach, rider, copy))
+            seen.add(stress(coach, rider, instance))
         return seen
 
-    uploads = [pool.submit(replace, copy) for copy in range(2)]
+    uploads = [pool.submit(replace, instance) for instance in range(2)]
     correction = pool.submit(call, "PUT", f"/rides/{entered}/correction", coach, {"stress": CORRECTED, "note": "Easy"})
     seen = set().union(*pool.map(read_until_done, range(2)))
 
@@ -47,6 +47,6 @@ def race(pool, coach, rider):
 
 with server() as coach:
     ann = join(coach, {"email": "ann@example.com", "password": "ann rides up hills"})
-    with server(copy=1), ThreadPoolExecutor(5) as pool:
+    with server(instance=1), ThreadPoolExecutor(5) as pool:
         for _ in range(ROUNDS):
             race(pool, coach, ann)

@@ -1,5 +1,5 @@
 #!/usr/bin/env python3
-"""A rider deletes a ride on one copy of the server, just as a coach corrects it on another."""
+"""A rider deletes a ride on one instance of the server, just as a coach corrects it on another."""
 import json
 from concurrent.futures import ThreadPoolExecutor
 
@@ -11,7 +11,7 @@ ROUNDS = 100
 def race(pool, coach, rider, sent):
     ride = json.loads(expect(201, sent))["id"]
     correction = pool.submit(call, "PUT", f"/rides/{ride}/correction", coach, {"stress": 0, "note": "Not hers"})
-    deletion = pool.submit(call, "DELETE", f"/rides/{ride}", rider["token"], copy=1)
+    deletion = pool.submit(call, "DELETE", f"/rides/{ride}", rider["token"], instance=1)
 
     statuses = (correction.result()[0], deletion.result()[0])
     left = run_sql(f"select corrected_stress from ride where id = '{ride}'")
@@ -20,7 +20,7 @@ def race(pool, coach, rider, sent):
 
 with server() as coach:
     ann = join(coach, {"email": "ann@example.com", "password": "ann rides up hills"})
-    with server(copy=1), ThreadPoolExecutor(2) as pool:
+    with server(instance=1), ThreadPoolExecutor(2) as pool:
         for number in range(1, ROUNDS + 1):
             race(pool, coach, ann, upload(ann["token"], f"second,watts\n0,{number}\n"))
             race(pool, coach, ann, enter(ann["token"], ann["id"], f"Race {number}"))

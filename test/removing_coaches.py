@@ -1,5 +1,5 @@
 #!/usr/bin/env python3
-"""Races the removal of coaches on two copies of the built server, with Postgres's real locks."""
+"""Races the removal of coaches on two instances of the built server, with Postgres's real locks."""
 import json
 import threading
 from concurrent.futures import ThreadPoolExecutor
@@ -18,20 +18,20 @@ def listed_ids(token):
     return [coach["id"] for coach in json.loads(expect(200, call("GET", "/coaches", token)))["items"]]
 
 
-def remove(remover, leaver, copy=0):
-    return call("DELETE", f"/coaches/{leaver['id']}", remover["token"], copy=copy)
+def remove(remover, leaver, instance=0):
+    return call("DELETE", f"/coaches/{leaver['id']}", remover["token"], instance=instance)
 
 
 def expect_shut_out(coach, rider):
-    for copy in [0, 1]:
-        expect(401, call("GET", f"/riders/{rider}/ledger", coach["token"], copy=copy))
-        expect(401, call("DELETE", f"/riders/{rider}", coach["token"], copy=copy))
+    for instance in [0, 1]:
+        expect(401, call("GET", f"/riders/{rider}/ledger", coach["token"], instance=instance))
+        expect(401, call("DELETE", f"/riders/{rider}", coach["token"], instance=instance))
 
 
 def write_until_shut_out(coach, rider, n, has_begun, gave_up):
     while not gave_up.is_set():
         path = f"/riders/{rider}/starting-threshold"
-        reply = call("PUT", path, coach["token"], {"watts": 200 + n}, copy=n % 2)
+        reply = call("PUT", path, coach["token"], {"watts": 200 + n}, instance=n % 2)
         has_begun.set()
         if reply[0] == 401:
             return
@@ -54,7 +54,7 @@ def remove_during_writes(remover, leaver, rider):
 
 
 def remove_each_other(first, second, rider):
-    """Each asks another copy of the server. Returns the coach who stays."""
+    """Each asks another instance of the server. Returns the coach who stays."""
     with ThreadPoolExecutor(2) as pool:
         statuses = [status for status, _ in pool.map(remove, [first, second], [second, first], [0, 1])]
     assert sorted(statuses) == [204, 401], statuses
@@ -67,7 +67,7 @@ def remove_each_other(first, second, rider):
 rivals = [add_coach(f"rival{n}@example.com") for n in range(RIVALS)]
 busy_coaches = [add_coach(f"busy{n}@example.com") for n in range(BUSY_COACHES)]
 
-with server("rival0@example.com") as token, server("rival0@example.com", copy=1):
+with server("rival0@example.com") as token, server("rival0@example.com", instance=1):
     assert listed_ids(token) == [coach["id"] for coach in rivals + busy_coaches]
     ann = join(token, {"email": "ann@example.com", "password": "ann rides up hills"})["id"]
     for leaver in busy_coaches:
