@@ -5,7 +5,7 @@ import json
 import random
 from concurrent.futures import ThreadPoolExecutor
 
-from team import FIRST_DAY, call, enter, expect, join, run_sql, server, upload
+from team import FIRST_DAY, call, enter, expect, join, run_sql, server, steady_file, upload
 
 ANN = {"email": "ann@example.com", "password": "ann rides up hills"}
 BO = {"email": "bo@example.com", "password": "bo rides up hills"}
@@ -70,7 +70,7 @@ def check_longest_history(coach, ann, rider):
     expect(204, call("PUT", f"{thresholds}/2000-01-01", coach, {"watts": 20}))
     assert "too_many_thresholds" in expect(409, call("PUT", f"{thresholds}/2000-01-02", coach, {"watts": 20}))
     expect(204, call("PUT", f"{thresholds}/2000-01-01", coach, {"watts": 20}))
-    expect(201, upload(ann, "second,watts\n" + "".join(f"{at},5000\n" for at in range(MAX_SECONDS))))
+    expect(201, upload(ann, steady_file(MAX_SECONDS, 5000)))
     assert "too_many_rides" in expect(409, upload(ann, "second,watts\n0,1\n"))
     assert "too_many_rides" in expect(409, enter(coach, rider, "One too many"))
     check_quotas_are_apart(coach)
@@ -111,8 +111,7 @@ def check_most_by_hand(coach):
     assert first_line() == "1980-01-01,100000000.00,2380952.38,14285714.29,100000000.00", first_line()
     assert len(json.loads(expect(200, call("GET", f"/riders/{rider}/rides", token)))["items"]) == 100
 
-    longest = "second,watts\n" + "".join(f"{at},250\n" for at in range(MAX_SECONDS))
-    expect(201, upload(token, longest, replaces=last["id"]))
+    expect(201, upload(token, steady_file(MAX_SECONDS, 250), replaces=last["id"]))
     assert first_line() == "1980-01-01,99999800.00,2380947.62,14285685.71,99995000.00", first_line()
     assert "too_many_rides" in expect(409, enter(token, rider, "One too many"))
 

@@ -1,10 +1,10 @@
 #!/usr/bin/env python3
 """Races the removal of coaches on two instances of the built server, with Postgres's real locks."""
+import functools
 import json
-import threading
 from concurrent.futures import ThreadPoolExecutor
 
-from team import call, expect, join, server
+from team import call, expect, is_accepted, join, remove_during, server
 
 RIVALS, BUSY_COACHES, WRITES_AT_ONCE = 4, 3, 8
 
@@ -28,29 +28,17 @@ def expect_shut_out(coach, rider):
         expect(401, call("DELETE", f"/riders/{rider}", coach["token"], instance=instance))
 
 
-def write_until_shut_out(coach, rider, n, has_begun, gave_up):
-    while not gave_up.is_set():
-        path = f"/riders/{rider}/starting-threshold"
-        reply = call("PUT", path, coach["token"], {"watts": 200 + n}, instance=n % 2)
-        has_begun.set()
-        if reply[0] == 401:
-            return
-        expect(204, reply)
-
-
-def remove_during_writes(remover, leaver, rider):
+def remove_busy_coach(remover, leaver, rider):
     """A coach can't put off their removal by keeping their account busy."""
-    has_begun, gave_up = threading.Event(), threading.Event()
-    with ThreadPoolExecutor(WRITES_AT_ONCE) as pool:
-        writes = [pool.submit(write_until_shut_out, leaver, rider, n, has_begun, gave_up) for n in range(WRITES_AT_ONCE)]
-        try:
-            assert has_begun.wait(60)
-            expect(204, remove(remover, leaver))
-            expect_shut_out(leaver, rider)
-            for running in writes:
-                running.result(60)
-        finally:
-            gave_up.set()
+    def write(n):
+        reply = call("PUT", f"/riders/{rider}/starting-threshold", leaver["token"], {"watts": 200 + n}, instance=n % 2)
+        return is_accepted(reply, 204, shut_out=401)
+
+    def remove_leaver():
+        expect(204, remove(remover, leaver))
+        expect_shut_out(leaver, rider)
+
+    remove_during([functools.partial(write, n) for n in range(WRITES_AT_ONCE)], remove_leaver)
 
 
 def remove_each_other(first, second, rider):
@@ -71,7 +59,7 @@ with server("rival0@example.com") as token, server("rival0@example.com", instanc
     assert listed_ids(token) == [coach["id"] for coach in rivals + busy_coaches]
     ann = join(token, {"email": "ann@example.com", "password": "ann rides up hills"})["id"]
     for leaver in busy_coaches:
-        remove_during_writes(rivals[0], leaver, ann)
+        remove_busy_coach(rivals[0], leaver, ann)
 
     last = rivals[0]
     for rival in rivals[1:]:

@@ -5,7 +5,7 @@ import datetime
 import json
 from concurrent.futures import ThreadPoolExecutor
 
-from team import call, enter, expect, join, server, upload
+from team import call, enter, expect, join, server, steady_file, upload
 
 ROUNDS = 30
 DAY = datetime.datetime.now(datetime.timezone.utc).date()
@@ -21,8 +21,7 @@ def race(pool, coach, rider):
     entered = json.loads(expect(201, enter(coach, rider["id"], "A race", DAY)))["id"]
 
     def replace(instance):
-        text = "second,watts\n" + "".join(f"{at},250\n" for at in range(36 * UPLOADED[instance]))
-        return upload(rider["token"], text, DAY, entered, instance)
+        return upload(rider["token"], steady_file(36 * UPLOADED[instance], 250), DAY, entered, instance)
 
     def read_until_done(instance):
         seen = {stress(coach, rider, instance)}

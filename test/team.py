@@ -5,9 +5,11 @@ import json
 import os
 import re
 import subprocess
+import threading
 import time
 import urllib.error
 import urllib.request
+from concurrent.futures import ThreadPoolExecutor
 
 COACH = {"email": "coach@example.com", "password": "a whistle and a stopwatch"}
 FIRST_DAY = datetime.date(1980, 1, 1)
@@ -34,6 +36,18 @@ def call(method, path, token=None, body=None, content_type="application/json", i
 def expect(status, reply):
     assert reply[0] == status, (reply[0], reply[1][:300])
     return reply[1]
+
+
+def is_accepted(reply, status, shut_out):
+    """Whether the reply has `status`. If it doesn't, it has to have the status `shut_out`."""
+    if reply[0] == shut_out:
+        return False
+    expect(status, reply)
+    return True
+
+
+def steady_file(seconds, watts):
+    return "second,watts\n" + "".join(f"{at},{watts}\n" for at in range(seconds))
 
 
 def upload(token, text, day=FIRST_DAY, replaces=None, instance=0):
@@ -70,6 +84,27 @@ def join(coach, rider):
     code = wait_for_log(rf'(?s)to "{re.escape(rider["email"])}".*?Code: ([\w-]+)"')[1]
     expect(204, call("POST", "/reset", body={"code": code, "password": rider["password"]}))
     return json.loads(expect(200, call("POST", "/login", body=rider)))
+
+
+def remove_during(writes, remove):
+    """Repeats each of `writes` in a thread of its own, and calls `remove` once the first in the list has
+    been accepted. A write returns whether it was, and every one has to be shut out in the end."""
+    has_begun, gave_up = threading.Event(), threading.Event()
+
+    def repeat(write):
+        while not gave_up.is_set() and write():
+            if write is writes[0]:
+                has_begun.set()
+
+    with ThreadPoolExecutor(len(writes)) as pool:
+        running = [pool.submit(repeat, write) for write in writes]
+        try:
+            assert has_begun.wait(60), running
+            remove()
+            for writer in running:
+                writer.result(60)
+        finally:
+            gave_up.set()
 
 
 @contextlib.contextmanager
