@@ -76,9 +76,7 @@ test "a repeated `replaces` is refused after an input that's left empty, and bef
     (ann, replaces) = (join("ann"), part("replaces", "unknown"))
     parts: List<Text> = [part("day", today), part("file", bad_file, "b.csv"), replaces, replaces]
     expect reason(post_parts(ann, parts + [part("photo", "", "")])) == which_fields
-
-    refusal = post_parts(ann, parts)
-    expect reason(refusal) != which_fields and not refusal.contains("bad_ride_file")
+    expect reason(post_parts(ann, parts)) == "replaces: it was sent more than once"
   })
 }
 
